@@ -1,0 +1,107 @@
+// The households of one place, and the two ways to divide them so that no total changes.
+import random { Rng }
+import ./household { Household, Query, everyone }
+
+// Households that gave the same answers.
+pub data Group { household: Household, count: Size }
+
+pub data Census { groups: List<Group> }
+
+// How many of the households match.
+pub spec fn tally(groups: [Group], query: Query) -> Int {
+  claim result >= 0
+
+  groups.sum(group => if query.matches(group.household) { group.count } else { 0 })
+}
+
+spec fn joint_tally(parts: [Census], query: Query) -> Int {
+  parts.sum(part => tally(part.groups, query))
+}
+
+// The parts have exactly the households of the whole, whatever is asked about them.
+pub spec fn adds_up(parts: [Census], whole: Census) -> Bool {
+  every query: Query {
+    parts.sum(part => tally(part.groups, query)) == tally(whole.groups, query)
+  }
+}
+
+pub fn Census.total(self, query: Query) -> Size {
+  claim result == tally(@groups, query)
+
+  var total = 0
+  for group in @groups {
+    if query.matches(group.household) { total += group.count }
+  }
+
+  total
+}
+
+// Divides each group in proportion to its row of `weights`, which has a column for each part. A
+// part gets none of a group for which its weight is 0, unless the whole row is.
+pub fn Census.share_out(
+  self,
+  part_count: Size,
+  weights: [List<Size>],
+  edit rng: Rng,
+) -> List<Census> {
+  require part_count >= 1
+  claim result.size == part_count
+  claim adds_up(result, self)
+
+  var parts = List<Census>(), rest = copy self
+  for column in 0..part_count - 1 {
+    counts = List.filled_by(rest.groups.size, row => {
+      portion(rest.groups[row].count, weights[row][column], weights[row][column..].sum(), edit rng)
+    })
+
+    (part, left) = rest.carve(counts)
+    parts.push(part)
+    rest = left
+  }
+
+  parts.push(rest)
+  parts
+}
+
+// Returns `count * weight / whole`. It's rounded up or down at random, so that a lone household
+// goes to each part as often as that part's weight says.
+fn portion(count: Size, weight: Size, whole: Size, edit rng: Rng) -> Size {
+  if weight == 0 { 0 } else { (count * weight + rng.below(whole)) / whole }
+}
+
+// Returns this many households of each group, and then those that are left.
+fn Census.carve(self, counts: [Size]) -> (Census, Census) {
+  claim every query: Query {
+    tally(result.0.groups, query) + tally(result.1.groups, query) == tally(@groups, query)
+  }
+
+  var taken = List<Group>(), left = List<Group>()
+  for at, group in @groups {
+    if counts[at] > 0 { taken.push(Group { ..group, count: counts[at] }) }
+    left.push(Group { ..group, count: group.count - counts[at] })
+  }
+
+  (Census { groups: taken }, Census { groups: left })
+}
+
+// Gives each household a census of its own, in a random order.
+pub fn Census.one_by_one(self, edit rng: Rng) -> List<Census> {
+  claim adds_up(result, self)
+  claim every part in result { tally(part.groups, everyone) == 1 }
+
+  var parts = List<Census>()
+  for at, group in @groups {
+    invariant every query: Query { joint_tally(parts, query) == tally(@groups[..at], query) }
+
+    for done in 0..group.count {
+      invariant every query: Query {
+        joint_tally(parts, query)
+          == tally(@groups[..at], query) + if query.matches(group.household) { done } else { 0 }
+      }
+
+      parts.insert(rng.below(parts.size + 1), Census { groups: [Group { ..group, count: 1 }] })
+    }
+  }
+
+  parts
+}
