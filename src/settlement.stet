@@ -1,0 +1,127 @@
+// Decides who tends to live in which part of a place. These are only weights, so nothing here can
+// change a total, but they're what makes the totals worth reading.
+//
+// Each part has a pull on each fact, and a household is drawn to it by the product of the pulls on
+// its own facts. That goes for the lost household too, so it's likeliest to be where all of its
+// traits are common.
+import random { Rng }
+import ./census { Census }
+import ./household { Animal, Children, Home, Household, Trade, everyone, lost_form }
+import ./nation { is_moored_beekeeper }
+
+pub const part_count = 7
+
+// Bees need meadows and houseboats need water. A part that has both is a lead.
+table Ground | has_meadows: Bool | has_water: Bool {
+  both       | true              | true
+  meadows    | true              | false
+  water      | false             | true
+  neither    | false             | false
+}
+
+// What one part is like. Each list has a pull for each answer to one question.
+data Character {
+  ground: Ground,
+  size: F64,
+  trades: List<F64>,
+  children: List<F64>,
+  homes: List<F64>,
+  animals: List<F64>,
+}
+
+// Returns a row for each of the census's groups, with a weight for each part.
+pub fn weights(census: Census, edit rng: Rng) -> List<List<Size>> {
+  grounds = invent_grounds(census.total(lost_form) > 0, edit rng)
+  characters = grounds.map(ground => invent_character(ground, edit rng))
+  var rows = census.groups.map(group => characters.map(part => part.pull_on(group.household)))
+  even_out(edit rows, census, characters)
+
+  var whole_rows = rows.map(row => row.map(share => whole_weight(share)))
+  keep_neighbors_together(edit whole_rows, census, edit rng)
+  whole_rows
+}
+
+// On the right trail there are always several leads to choose from. Off it there are few, so that
+// a wrong turn soon shows itself.
+fn invent_grounds(is_on_trail: Bool, edit rng: Rng) -> List<Ground> {
+  lead_counts: List<Int> = if is_on_trail { [3, 3, 4] } else { [0, 0, 0, 0, 1] }
+  var grounds = List.filled(lead_counts[rng.below(lead_counts.size)], Ground.both)
+  others: [Ground; 7] = [:meadows, :water, :meadows, :water, :neither, :meadows, :water]
+  grounds.extend(others[..part_count - grounds.size])
+  rng.shuffle(edit grounds)
+  grounds
+}
+
+fn invent_character(ground: Ground, edit rng: Rng) -> Character {
+  Character {
+    ground,
+    size: 0.9 + 0.2 * rng.float(),
+    trades: Trade.all.map(trade => invent_pull(trade.per_mille, edit rng)),
+    children: Children.all.map(children => invent_pull(children.per_mille, edit rng)),
+    homes: Home.all.map(home => invent_pull(home.per_mille, edit rng)),
+    animals: Animal.all.map(animal => invent_pull(animal.per_mille, edit rng)),
+  }
+}
+
+// Rare traits cluster, and common ones are spread more evenly.
+fn invent_pull(per_mille: Int, edit rng: Rng) -> F64 {
+  reach = if per_mille < 100 { 0.9 } else { 0.25 }
+  (1.0 + reach * rng.float()).powi(4)
+}
+
+fn Character.pull_on(self, household: Household) -> F64 {
+  if household.trade is :beekeeper and not @ground.has_meadows { return 0.0 }
+  if household.home is :houseboat and not @ground.has_water { return 0.0 }
+
+  @trades[Int(household.trade)] * @children[Int(household.children)] * @homes[Int(household.home)]
+    * @animals[Int(household.animal)]
+}
+
+// Scales the rows to add up to 1, and the columns so that each part gets about its size. Without
+// this, six divisions would leave some streets with hundreds of doors and others with none.
+fn even_out(edit rows: [List<F64>], census: Census, characters: [Character]) {
+  households_per_size = F64(census.total(everyone)) / float_sum(characters.map(part => part.size))
+  for _ in 0..6 {
+    for edit row in rows { normalize(edit row) }
+    for column, part in characters {
+      var expected = 0.0
+      for at, group in census.groups { expected += F64(group.count) * rows[at][column] }
+      if expected > 0.0 {
+        for edit row in rows { row[column] *= part.size * households_per_size / expected }
+      }
+    }
+  }
+
+  for edit row in rows { normalize(edit row) }
+}
+
+// A row is all zeros if no part suits its group, which is then empty.
+fn normalize(edit row: [F64]) {
+  sum = float_sum(row)
+  if sum > 0.0 {
+    for edit share in row { share /= sum }
+  }
+}
+
+fn float_sum(numbers: [F64]) -> F64 {
+  var sum = 0.0
+  for number in numbers { sum += number }
+  sum
+}
+
+fn whole_weight(share: F64) -> Size {
+  (share * 1.0e6).ceil().to_int(0, 1_000_000) else panic("a share is between 0 and 1")
+}
+
+// The other beekeepers on houseboats go wherever the lost household does. On their own, each would
+// lay a false trail that couldn't be told from the true one until its last day.
+fn keep_neighbors_together(edit rows: [List<Size>], census: Census, edit rng: Rng) {
+  lost = census.groups.find_where(group => group.count > 0 and lost_form.matches(group.household))
+    else return
+  chosen = rng.weighted(rows[lost].map(weight => F64(weight))) else panic("the trail has leads")
+  for at, group in census.groups {
+    if is_moored_beekeeper(group.household) {
+      rows[at] = List.filled_by(part_count, column => Size(if column == chosen { 1 } else { 0 }))
+    }
+  }
+}
