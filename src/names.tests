@@ -1,0 +1,8 @@
+import random
+
+test "neighbors have short names with different initials" (style: Style, seed: Int) {
+  var rng = random.new(seed)
+  names = invent(style, 7, edit rng)
+  expect Set.of(names.map(name => name[0])).size == 7
+  expect names.all(name => name.size <= max_size)
+}

@@ -1,0 +1,43 @@
+import ./household { all_facts }
+
+// Calls `visit` with each door in a place.
+fn each_door(place: Place, visit: fn(Place)) {
+  if place.level is :door { return visit(place) }
+  for part in place.parts() { each_door(part, visit) }
+}
+
+test "totals add up at every zoom, wherever one goes" (seed: Int, turns: [u8; 7], query: Query) {
+  var place = country(seed)
+  for turn in turns {
+    parts = place.parts()
+    for asked in all_facts.map(fact => fact.query()) + [everyone, lost_form, query] {
+      expect parts.sum(part => part.total(asked)) == place.total(asked)
+    }
+
+    if parts.is_empty() { return }
+    place = parts[turn % parts.size]
+  }
+
+  expect place.level is :door and place.total(everyone) == 1
+}
+
+test "knocking on every door of a country finds everyone once, and one match" {
+  set_time_limit(120s)
+  whole = country(2027)
+  var doors = 0, matches = 0, beekeepers = 0
+  each_door(whole, door => {
+    household = door.census.groups[0].household
+    doors += 1
+    if household.trade is :beekeeper {
+      beekeepers += 1
+      if household.children is :three and household.home is :houseboat { matches += 1 }
+    }
+  })
+
+  expect doors == whole.total(everyone) and matches == 1
+  expect beekeepers == whole.total(Query { trade: :beekeeper })
+}
+
+test "a seed always gives the same country, and another gives another" {
+  expect country(1).parts() == country(1).parts() and country(1).parts() != country(2).parts()
+}
