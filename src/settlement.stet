@@ -52,6 +52,7 @@ fn invent_grounds(is_on_trail: Bool, edit rng: Rng) -> List<Ground> {
   grounds
 }
 
+// Animals cluster most of all, which rewards the player who works out the smudged line.
 fn invent_character(ground: Ground, edit rng: Rng) -> Character {
   Character {
     ground,
@@ -59,7 +60,7 @@ fn invent_character(ground: Ground, edit rng: Rng) -> Character {
     trades: Trade.all.map(trade => invent_pull(trade.per_mille, edit rng)),
     children: Children.all.map(children => invent_pull(children.per_mille, edit rng)),
     homes: Home.all.map(home => invent_pull(home.per_mille, edit rng)),
-    animals: Animal.all.map(animal => invent_pull(animal.per_mille, edit rng)),
+    animals: Animal.all.map(animal => invent_pull(animal.per_mille, edit rng).pow(1.4)),
   }
 }
 
