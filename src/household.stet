@@ -69,11 +69,12 @@ pub proof fn the_form_is_as_specified(household: Household) {
   claim everyone.matches(household)
 }
 
-// One answer to one question. The map only ever shows the totals of single facts.
-pub type Fact = trade(Trade) | children(Children) | home(Home) | animal(Animal)
+// One answer to one question, or just being a household. The map only shows totals of these.
+pub type Fact = trade(Trade) | children(Children) | home(Home) | animal(Animal) | household
 
 pub const form_facts: [Fact; 3] = [:trade(:beekeeper), :children(:three), :home(:houseboat)]
 
+// Every answer to every question.
 pub const all_facts: List<Fact> = Animal.all.map(animal => Fact.animal(animal))
   + Children.all.map(children => Fact.children(children))
   + Trade.all.map(trade => Fact.trade(trade))
@@ -85,6 +86,7 @@ pub fn Fact.query(self) -> Query {
     :children(children) => Query { children }
     :home(home) => Query { home }
     :animal(animal) => Query { animal }
+    :household => everyone
   }
 }
 
@@ -94,6 +96,7 @@ pub fn Fact.title(self) -> Str {
     :children(children) => children.title
     :home(home) => home.title
     :animal(animal) => animal.title
+    :household => "households"
   }
 }
 
@@ -103,5 +106,6 @@ pub fn Fact.heading(self) -> Str {
     :children(children) => children.heading
     :home(home) => home.heading
     :animal(animal) => animal.heading
+    :household => "homes"
   }
 }

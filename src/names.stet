@@ -1,7 +1,5 @@
-// Invented names for places. None is longer than `max_size`, so that each fits in the ledger.
+// Invented names for places. They're kept to 12 letters, so that each fits in the ledger.
 import random { Rng }
-
-pub const max_size = 12
 
 const land_stems: List<Text> = [
   "Ald", "Bel", "Cal", "Dor", "Esk", "Fal", "Gal", "Hal", "Isk", "Jor", "Kel", "Lor", "Mar", "Nor",
@@ -29,15 +27,17 @@ const street_endings: List<Text> = [" Lane", " Row", " Walk", " Way", " Yard", "
 
 pub type Style = land | town | street
 
-// Returns names that begin with different letters, so that neighbors are easy to tell apart.
-pub fn invent(style: Style, count: Size, edit rng: Rng) -> List<Text> {
+// Returns names that begin with different letters, from each other and from `parent`, so that the
+// rows of a ledger are easy to tell apart.
+pub fn invent(style: Style, count: Size, parent: Str, edit rng: Rng) -> List<Text> {
   match style {
-    :land => join(land_stems, land_endings, count, edit rng)
-    :town => join(town_stems, town_endings, count, edit rng)
-    :street => join(street_stems, street_endings, count, edit rng)
+    :land => join(land_stems, land_endings, count, parent, edit rng)
+    :town => join(town_stems, town_endings, count, parent, edit rng)
+    :street => join(street_stems, street_endings, count, parent, edit rng)
   }
 }
 
-fn join(stems: [Text], endings: [Text], count: Size, edit rng: Rng) -> List<Text> {
-  rng.sample(stems, count).map(stem => stem + endings[rng.below(endings.size)])
+fn join(stems: [Text], endings: [Text], count: Size, parent: Str, edit rng: Rng) -> List<Text> {
+  free = stems.filter(stem => stem.get(0) != parent.get(0))
+  rng.sample(free, count).map(stem => stem + endings[rng.below(endings.size)])
 }

@@ -42,7 +42,7 @@ pub fn country(seed: Int) -> Place {
 
   var rng = random.new(seed)
   census = nation.invent(edit rng)
-  Place { name: names.invent(:land, 1, edit rng)[0], level: :country, seed: rng.next(), census }
+  Place { name: names.invent(:land, 1, "", edit rng)[0], level: :country, seed: rng.next(), census }
 }
 
 pub fn Place.total(self, query: Query) -> Size { @census.total(query) }
@@ -69,7 +69,7 @@ pub fn Place.parts(self) -> List<Place> {
     @census.share_out(settlement.part_count, settlement.weights(@census, edit rng), edit rng)
   }
 
-  part_names = name_parts(level, censuses.size, edit rng)
+  part_names = name_parts(level, censuses.size, @name, edit rng)
   var parts = List<Place>()
   for at, census in censuses {
     invariant every query: Query {
@@ -83,7 +83,7 @@ pub fn Place.parts(self) -> List<Place> {
   parts
 }
 
-fn name_parts(level: Level, count: Size, edit rng: Rng) -> List<Text> {
+fn name_parts(level: Level, count: Size, parent: Str, edit rng: Rng) -> List<Text> {
   if level is :door { return List.filled_by(count, at => "No. {at + 1}") }
-  names.invent(naming_style(level), count, edit rng)
+  names.invent(naming_style(level), count, parent, edit rng)
 }

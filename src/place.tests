@@ -41,3 +41,14 @@ test "knocking on every door of a country finds everyone once, and one match" {
 test "a seed always gives the same country, and another gives another" {
   expect country(1).parts() == country(1).parts() and country(1).parts() != country(2).parts()
 }
+
+test "no part has the name of the place that contains it" {
+  for seed in 0..20 {
+    for county in country(seed).parts()[0].parts() {
+      for district in county.parts() {
+        expect district.name != county.name
+        expect district.parts().all(parish => parish.name != district.name)
+      }
+    }
+  }
+}

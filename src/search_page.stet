@@ -1,0 +1,92 @@
+// The page where the search happens: the form, the days, the way here and the ledger.
+import extra/tui { Frame, Run }
+import ./app { App }
+import ./household { everyone }
+import ./ledger
+import ./paint { alarm, gray, hue, ink, paper, put_right, run }
+
+const header_rows = 3
+const footer_rows = 2
+
+pub fn draw(app: App, columns: Size, rows: Size) -> Frame {
+  var frame = paint.blank(columns, rows)
+  draw_form(edit frame)
+  draw_days(edit frame, app)
+  frame.put_row(1, 1, way_here(app, columns - 2))
+
+  body_rows = rows - header_rows - footer_rows
+  frame.put_frame(0, header_rows, ledger.draw(app, columns - 1, body_rows))
+
+  frame.put(1, rows - 2, status(app), ink(paper))
+  paint.put_keys(edit frame, [
+    ("↑↓", "place"),
+    ("←→", "tint"),
+    ("f", "fact"),
+    ("Enter", if app.game.here().level is :street { "knock" } else { "zoom" }),
+    ("Esc", "back"),
+    ("q", "quit"),
+  ])
+  frame
+}
+
+fn draw_form(edit frame: Frame) {
+  frame.put_row(1, 0, [
+    run("Find ", gray),
+    run("a beekeeper", hue(0), bold: true),
+    run(", ", gray),
+    run("three children", hue(1), bold: true),
+    run(" and ", gray),
+    run("a houseboat", hue(2), bold: true),
+  ])
+}
+
+fn draw_days(edit frame: Frame, app: App) {
+  left = app.game.days_left()
+
+  // The days are red once there are none to spare, even if this is the right place.
+  color = if left <= 7 - app.game.address.size { alarm } else { paper }
+  count = "{left.with_noun("day", "days")} left"
+  gauge = "●".repeat(left) + "○".repeat(app.game.visited.size)
+  has_room = gauge.char_count() <= frame.columns - 66
+  put_right(
+    edit frame,
+    frame.columns - 1,
+    0,
+    if has_room { "{gauge} {count}" } else { count },
+    ink(color, bold: true),
+  )
+}
+
+// The names of the places from the country down to this one, or as many of the last as fit.
+fn way_here(app: App, columns: Size) -> List<Run> {
+  here = app.game.here()
+  var above = ""
+  for outer in reverse app.game.trail[..app.game.address.size] {
+    longer = "{outer.name} › {above}"
+    if longer.char_count() + here.name.size + 4 > columns {
+      above = "… › {above}"
+      break
+    }
+
+    above = longer
+  }
+
+  [run(above, gray), run(here.name, paper, bold: true)]
+}
+
+// What the selected part is, and what it would cost to go there.
+fn status(app: App) -> Text {
+  part = app.selected_part() else return "Nobody lives here."
+  is_visited = app.game.has_visited(app.selected)
+  if part.level is :door {
+    if not is_visited {
+      return "{part.name}: knocking here with the form takes a day."
+    }
+
+    return "{part.name} has {part.census.groups[0].household.description()}."
+  }
+
+  size = "a {part.level.name} of {part.total(everyone).with_commas()} households"
+  cost = if is_visited { "Going in again is free." } else { "Zooming in takes a day." }
+  "{part.name} is {size}. {cost}"
+}
