@@ -1,0 +1,130 @@
+// The shapes of places. A chart is a square of cells, and zooming in enlarges one part's shape,
+// roughens its edges and divides it again. Shapes are scenery, and say nothing about the totals.
+import random { Rng }
+import shading
+import vectors { Vec2, vec2 }
+import ./settlement { part_count }
+
+// The number of cells along each side.
+const side = 112
+
+// `beyond` is land that's outside the charted place.
+pub type Cell = sea | beyond | part(u8)
+
+// A position on a chart, from (0, 0) at the top left to (1, 1).
+pub type Point = Vec2<F64>
+
+// `centers` has the middle of each part, from north to south.
+pub type Chart { cells: List<Cell>, pub readonly centers: List<Point> }
+
+// Returns an island.
+pub fn of_country(seed: u64) -> Chart {
+  var rng = random.new(seed)
+  noise = Noise(edit rng)
+  cells = List.filled_by(side * side, index => {
+    point = point_of(index)
+    coast = 0.25 + 0.24 * noise.at(point, 3.5) + 0.04 * noise.at(point, 12.0)
+    if (point - vec2(0.5, 0.5)).length() < coast { Cell.part(0) } else { Cell.sea }
+  })
+
+  Chart { cells, centers: [] }.zoom(0, rng.next())
+}
+
+// Anything off the chart is sea.
+pub fn Chart.at(self, point: Point) -> Cell {
+  if not (0.0 <= point.x < 1.0 and 0.0 <= point.y < 1.0) { return :sea }
+  @cells[cell_number(point.y) * side + cell_number(point.x)]
+}
+
+// Returns the chart of one part, which is stretched to fill it.
+pub fn Chart.zoom(self, part: Size, seed: u64) -> Chart {
+  var rng = random.new(seed)
+  (low, high) = bounds(indexes_of(@cells, part))
+  (middle, span) = (low.mix(high, 0.5), (high - low).scale(1.07))
+  (across, down) = (Noise(edit rng), Noise(edit rng))
+  cells = List.filled_by(side * side, index => {
+    point = point_of(index)
+    wobble = vec2(across.at(point, 14.0) - 0.5, down.at(point, 14.0) - 0.5).scale(0.04)
+    match @at(middle + (point + wobble - vec2(0.5, 0.5)).times(span)) {
+      :sea => Cell.sea
+      :part(number) if number == part => Cell.part(0)
+      :part(_) | :beyond => Cell.beyond
+    }
+  })
+
+  divided(cells, edit rng)
+}
+
+// Divides the cells of part 0 into parts of equal area.
+fn divided(take cells: List<Cell>, edit rng: Rng) -> Chart {
+  var regions = List<List<Size>>()
+  cut(indexes_of(cells, 0), part_count, edit regions, edit rng)
+  regions.sort_by(region => center(region).y)
+  for number, region in regions {
+    for index in region { cells[index] = :part(u8(number)) }
+  }
+
+  Chart { cells, centers: regions.map(region => center(region)) }
+}
+
+// Cuts a region into `count`, each time along a wavy line across its longer side.
+fn cut(take region: List<Size>, count: Size, edit regions: List<List<Size>>, edit rng: Rng) {
+  if count == 1 { return regions.push(region) }
+
+  (low, high) = bounds(region)
+  tilt = 0.9 * (rng.float() - 0.5)
+  direction = if high.x - low.x > high.y - low.y { vec2(1.0, tilt) } else { vec2(tilt, 1.0) }
+  noise = Noise(edit rng)
+  region.sort_by_int(index => {
+    point = point_of(index)
+    distance = point.dot(direction) + 0.12 * noise.at(point, 6.0)
+    (distance * 1.0e6).to_int() else panic("it's finite")
+  })
+
+  near_count = (count + rng.below(2)) / 2
+  far = region.split_off(region.size * near_count / count)
+  cut(region, near_count, edit regions, edit rng)
+  cut(far, count - near_count, edit regions, edit rng)
+}
+
+fn indexes_of(cells: [Cell], part: Size) -> List<Size> {
+  var indexes = List<Size>()
+  for index, cell in cells {
+    if cell is :part(number) and number == part { indexes.push(index) }
+  }
+
+  indexes
+}
+
+// The top left and bottom right corners of a region.
+fn bounds(region: [Size]) -> (Point, Point) {
+  var low: Point = vec2(1.0, 1.0), high: Point = vec2(0.0, 0.0)
+  for index in region {
+    (low, high) = (low.min(point_of(index)), high.max(point_of(index)))
+  }
+
+  (low, high)
+}
+
+fn center(region: [Size]) -> Point {
+  var sum: Point = vec2(0.0, 0.0)
+  for index in region { sum += point_of(index) }
+  sum.scale(1.0 / F64(region.size))
+}
+
+fn point_of(index: Size) -> Point {
+  vec2(F64(index % side) + 0.5, F64(index / side) + 0.5).scale(1.0 / F64(side))
+}
+
+fn cell_number(fraction: F64) -> Int { (fraction * F64(side)).floor().to_int_clamped(0, side - 1) }
+
+// One of many smooth random fields, with values from 0 to 1.
+type Noise { offset: Point }
+
+fn Noise.new(edit rng: Rng) -> Noise {
+  Noise { offset: vec2(rng.float(), rng.float()).scale(200.0) }
+}
+
+fn Noise.at(self, point: Point, bumps_per_side: F64) -> F64 {
+  shading.noise((@offset + point.scale(bumps_per_side)).to_f32())
+}
