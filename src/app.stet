@@ -1,4 +1,5 @@
 // The state of the interface, and what the player can do to it. It knows nothing about drawing.
+import ./chart { Chart }
 import ./clerk
 import ./game { Game }
 import ./household { Fact, all_facts, form_facts }
@@ -15,6 +16,8 @@ const spare_facts: List<Fact> =
 pub type App {
   pub readonly country_number: u32,
   pub readonly game: Game,
+  // The shapes of the parts. On a street, it's still the ward's.
+  pub readonly chart: Chart,
   // The position of the highlighted part.
   pub readonly selected: Size = 0,
   // The column that tints the map.
@@ -25,12 +28,29 @@ pub type App {
 pub fn App.new(country_number: u32) -> App {
   country = place.country(country_number)
   clerks_days = clerk.days_needed(country)
-  App { country_number, game: Game(country, clerk.days_to_allow(clerks_days)) }
+  game = Game(country, clerk.days_to_allow(clerks_days))
+  App { country_number, chart: chart_of(game), game }
+}
+
+// A place's shape follows from its address, so it's the same on every visit.
+fn chart_of(game: Game) -> Chart {
+  var shapes = chart.of_country(game.country().seed)
+  for depth, part in game.address {
+    inner = game.trail[depth + 1]
+    if inner.level is not :street { shapes = shapes.zoom(part, inner.seed) }
+  }
+
+  shapes
 }
 
 pub fn App.columns(self) -> List<Fact> { form_facts[..] + [@spare_fact] }
 
 pub fn App.tint(self) -> Fact { @columns()[@column] }
+
+pub fn App.tinted_totals(self) -> List<Size> {
+  query = @tint().query()
+  @game.parts.map(part => part.total(query))
+}
 
 // This is none only in a place where nobody lives.
 pub fn App.selected_part(self) -> read Place? { @game.parts.get(@selected) }
@@ -61,7 +81,7 @@ pub fn App.visit_selected(edit self) {
   if @selected_part() is none { return }
   depth = @game.address.size
   @game.visit(@selected)
-  if @game.address.size > depth { @selected = 0 }
+  if @game.address.size > depth { (@selected, @chart) = (0, chart_of(@game)) }
 }
 
 // Goes back up a level, and selects the place that was left.
@@ -69,5 +89,5 @@ pub fn App.zoom_out(edit self) {
   left = @game.address.last() else return
   if @game.outcome() is not :searching { return }
   @game.zoom_out()
-  @selected = left
+  (@selected, @chart) = (left, chart_of(@game))
 }

@@ -1,5 +1,6 @@
 // The shapes of places. A chart is a square of cells, and zooming in enlarges one part's shape,
 // roughens its edges and divides it again. Shapes are scenery, and say nothing about the totals.
+import math { pi }
 import random { Rng }
 import shading
 import vectors { Vec2, vec2 }
@@ -67,17 +68,15 @@ fn divided(take cells: List<Cell>, edit rng: Rng) -> Chart {
   Chart { cells, centers: regions.map(region => center(region)) }
 }
 
-// Cuts a region into `count`, each time along a wavy line across its longer side.
+// Cuts a region into `count`, each time along a wavy line across its length.
 fn cut(take region: List<Size>, count: Size, edit regions: List<List<Size>>, edit rng: Rng) {
   if count == 1 { return regions.push(region) }
 
-  (low, high) = bounds(region)
-  tilt = 0.9 * (rng.float() - 0.5)
-  direction = if high.x - low.x > high.y - low.y { vec2(1.0, tilt) } else { vec2(tilt, 1.0) }
+  direction = lengthwise(region, edit rng)
   noise = Noise(edit rng)
   region.sort_by_int(index => {
     point = point_of(index)
-    distance = point.dot(direction) + 0.12 * noise.at(point, 6.0)
+    distance = point.dot(direction) + 0.1 * noise.at(point, 7.0)
     (distance * 1.0e6).to_int() else panic("it's finite")
   })
 
@@ -85,6 +84,21 @@ fn cut(take region: List<Size>, count: Size, edit regions: List<List<Size>>, edi
   far = region.split_off(region.size * near_count / count)
   cut(region, near_count, edit regions, edit rng)
   cut(far, count - near_count, edit regions, edit rng)
+}
+
+// Roughly the direction in which a region is longest. Cutting across that avoids slivers.
+fn lengthwise(region: [Size], edit rng: Rng) -> Point {
+  (middle, tilt) = (center(region), rng.float())
+  directions = List.filled_by(6, step => {
+    angle = (F64(step) + tilt) * pi / 6.0
+    vec2(angle.cos(), angle.sin())
+  })
+
+  directions.max_by(direction => {
+    var spread = 0.0
+    for index in region { spread += (point_of(index) - middle).dot(direction).abs() }
+    spread
+  }) else panic("there are six")
 }
 
 fn indexes_of(cells: [Cell], part: Size) -> List<Size> {

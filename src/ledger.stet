@@ -31,7 +31,7 @@ pub fn draw(app: App, columns: Size, rows: Size) -> Frame {
   var end = columns
   for column, fact in reverse app.columns() {
     widest = app.game.here().total(fact.query()).with_commas().size
-    width = max(widest, (columns - 8) / 6)
+    width = max(widest, columns / 7)
     draw_totals(edit frame, app, listed, fact, column, end, width)
     end -= width + 1
   }

@@ -1,12 +1,16 @@
-// The page where the search happens: the form, the days, the way here and the ledger.
+// The page where the search happens: the form, the days, the way here, the map and the ledger.
 import extra/tui { Frame, Run }
 import ./app { App }
 import ./household { everyone }
 import ./ledger
+import ./map
+import ./street
 import ./paint { alarm, gray, hue, ink, paper, put_right, run }
 
-const header_rows = 3
+const header_rows = 2
 const footer_rows = 2
+const min_ledger_columns = 43
+const max_ledger_columns = 62
 
 pub fn draw(app: App, columns: Size, rows: Size) -> Frame {
   var frame = paint.blank(columns, rows)
@@ -14,8 +18,7 @@ pub fn draw(app: App, columns: Size, rows: Size) -> Frame {
   draw_days(edit frame, app)
   frame.put_row(1, 1, way_here(app, columns - 2))
 
-  body_rows = rows - header_rows - footer_rows
-  frame.put_frame(0, header_rows, ledger.draw(app, columns - 1, body_rows))
+  draw_body(edit frame, app)
 
   frame.put(1, rows - 2, status(app), ink(paper))
   paint.put_keys(edit frame, [
@@ -27,6 +30,23 @@ pub fn draw(app: App, columns: Size, rows: Size) -> Frame {
     ("q", "quit"),
   ])
   frame
+}
+
+// The map and the ledger sit side by side, in the middle of a window that's wider than they need.
+fn draw_body(edit frame: Frame, app: App) {
+  rows = frame.rows - header_rows - footer_rows
+  ledger_columns = (frame.columns * 2 / 5).clamp(min_ledger_columns, max_ledger_columns)
+  map_columns = min(frame.columns - ledger_columns - 3, 3 * rows)
+  left = (frame.columns - map_columns - 1 - ledger_columns) / 2
+  picture = if app.game.here().level is :street {
+    street.draw(app, map_columns, rows - 1)
+  } else {
+    map.draw(app, map_columns, rows - 1)
+  }
+
+  frame.put_frame(left, header_rows, picture)
+  frame.put_frame(left, header_rows + rows - 1, map.legend(app, map_columns))
+  frame.put_frame(left + map_columns + 1, header_rows, ledger.draw(app, ledger_columns, rows))
 }
 
 fn draw_form(edit frame: Frame) {

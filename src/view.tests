@@ -1,5 +1,6 @@
 // A Session runs the view with no terminal.
 import ./household { all_facts }
+import ./street
 
 const up = "\x1b[A"
 const down = "\x1b[B"
@@ -26,7 +27,7 @@ fn Player.goes_right(edit self) -> Text {
 
 // The four totals on the ledger's row for this place.
 fn totals_on(screen: Str, name: Str) -> List<Int> {
-  line = screen.lines()[3..].last_where(line => {
+  line = screen.lines()[2..].last_where(line => {
     line.contains(" {name} ") and line.trim().bytes.last() is some(last) and last.is_digit()
   }) else panic("there's no row for {name}")
 
@@ -82,6 +83,25 @@ test "a wrong door says who lives there" {
   wrong = if player.app.game.right_part() == 0 { 1 } else { 0 }
   screen = player.types(down.repeat(wrong) + "\r")
   expect screen.contains("No. {wrong + 1} has a ") and screen.contains("4 days left")
+}
+
+test "a place looks the same after a detour" {
+  var direct = Player(), wanderer = Player()
+  _ = wanderer.types("{down}\r\r{back}{back}{up}")
+  _ = wanderer.types("\r\r")
+  _ = direct.types("\r\r")
+  expect wanderer.app.chart == direct.app.chart and wanderer.app.game.parts == direct.app.game.parts
+}
+
+test "every door of a street can be brought into view" {
+  var player = Player(1, (80, 20))
+  for _ in 0..6 { _ = player.goes_right() }
+  for door in 1..=player.app.game.parts.size {
+    screen = player.types("")
+    expect screen.contains("No. {door}: knocking") and screen.contains(" No. {door} ")
+    expect street.draw(player.app, 15, 7).text().words().has("{door}")
+    _ = player.types(down)
+  }
 }
 
 test "a window that's too small says so, and spends no days" {

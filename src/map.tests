@@ -1,0 +1,32 @@
+import extra/tui
+
+// The background of the cell at the middle of each part, away from the selected part's label.
+fn shades_on(app: App) -> List<tui.Color> {
+  rows = draw(app, 120, 60).runs()
+  app.chart.centers.map(center => {
+    column = (center.x * 120.0).to_int_clamped(0, 119)
+    row = (center.y * 60.0).to_int_clamped(0, 59) + 2
+    rows[row].flat_map(run => List.filled(run.text.char_count(), run.style.background))[column]
+  })
+}
+
+test "each part is tinted by its own total of the chosen fact" {
+  var app = App(1)
+  app.choose_fact(each(:trade(:beekeeper), :home(:houseboat), :animal(:goose)))
+  totals = app.game.parts.map(part => part.total(app.tint().query()))
+  largest = totals.max() else panic("there are provinces")
+  expect shades_on(app) == totals.map(total => shade(total, largest, hue(app.column)).color())
+}
+
+test "a larger total is brighter, and none looks different from a few" {
+  expect shade(10, 10, hue(0)) == hue(0) and shade(5, 10, hue(0)).red < hue(0).red
+  expect shade(1, 1_000_000, hue(0)) != shade(0, 1_000_000, hue(0))
+}
+
+test "each part is labeled with its total, on the smallest map and a large one" {
+  var app = App(u32(each(0..20)))
+  app.choose_fact(:household)
+  (columns, rows) = each((34, 15), (90, 40))
+  text = draw(app, columns, rows).text()
+  expect app.tinted_totals().all(total => text.contains(total.with_commas()))
+}
