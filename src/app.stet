@@ -2,7 +2,7 @@
 import ./chart { Chart }
 import ./clerk
 import ./game { Game }
-import ./household { Fact, all_facts, form_facts }
+import ./household { Animal, Fact, all_facts, form_facts }
 import ./place { Place }
 
 // The ledger has a column for each of the form's facts, and a spare one for any other.
@@ -13,7 +13,11 @@ pub const spare_column: Column = 3
 const spare_facts: List<Fact> =
   [Fact.household] + all_facts.filter(fact => not form_facts.has(fact))
 
+// The almanac holds the animal that's highlighted.
+pub type Page = search | almanac(Animal)
+
 pub type App {
+  pub page: Page = :search,
   pub readonly country_number: u32,
   pub readonly game: Game,
   // The shapes of the parts. On a street, it's still the ward's.

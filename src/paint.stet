@@ -57,3 +57,14 @@ pub fn put_keys(edit frame: Frame, keys: [(Str, Str)]) {
   runs = keys.flat_map(((key, action)) => [run(key, paper, bold: true), run(" {action}  ", gray)])
   frame.put_row(1, frame.rows - 1, runs)
 }
+
+// The height of a page of text, which with its keys fits in the smallest window.
+pub const sheet_rows = 18
+
+// Returns a page with `sheet` in the middle, and the keys at the bottom.
+pub fn page_with(sheet: Frame, columns: Size, rows: Size, keys: [(Str, Str)]) -> Frame {
+  var frame = blank(columns, rows)
+  frame.put_frame((columns - sheet.columns) / 2, (rows - sheet.rows) / 2, sheet)
+  put_keys(edit frame, keys)
+  frame
+}

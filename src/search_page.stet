@@ -27,6 +27,7 @@ pub fn draw(app: App, columns: Size, rows: Size) -> Frame {
     ("f", "fact"),
     ("Enter", if app.game.here().level is :street { "knock" } else { "zoom" }),
     ("Esc", "back"),
+    ("a", "almanac"),
     ("q", "quit"),
   ])
   frame

@@ -1,7 +1,9 @@
 // Which page is on the screen, and what each key does.
 import extra/term_ui as ui
 import extra/tui { Frame, Key }
+import ./almanac_page
 import ./app { App }
+import ./household { Animal }
 import ./search_page
 
 const min_columns = 80
@@ -28,19 +30,61 @@ pub fn show(edit app: App) {
   })
 }
 
-fn page(app: App, columns: Size, rows: Size) -> Frame { search_page.draw(app, columns, rows) }
+fn page(app: App, columns: Size, rows: Size) -> Frame {
+  match app.page {
+    :search => search_page.draw(app, columns, rows)
+    :almanac(selected) => almanac_page.draw(app, selected, columns, rows)
+  }
+}
 
 fn press(edit app: App, key: Key) {
+  match app.page {
+    :search => press_in_search(edit app, usual_key(key))
+    :almanac(selected) => press_in_almanac(edit app, selected, usual_key(key))
+  }
+}
+
+// Some keys stand for others on every page.
+fn usual_key(key: Key) -> Key {
   match key {
-    :up | :char('k') => app.move_selection(-1)
-    :down | :char('j') => app.move_selection(1)
-    :left | :char('h') => app.move_column(-1)
-    :right | :char('l') => app.move_column(1)
+    :char('h') => :left
+    :char('j') => :down
+    :char('k') => :up
+    :char('l') => :right
+    :backspace => :escape
+    else => key
+  }
+}
+
+fn press_in_search(edit app: App, key: Key) {
+  match key {
+    :up => app.move_selection(-1)
+    :down => app.move_selection(1)
+    :left => app.move_column(-1)
+    :right => app.move_column(1)
     :char(digit) if digit is '1'..='4' => app.column = Int(digit) - Int('1')
     :char('f') => app.step_spare_fact(1)
     :char('F') => app.step_spare_fact(-1)
     :enter => app.visit_selected()
-    :escape | :backspace => app.zoom_out()
+    :escape => app.zoom_out()
+    :char('a') => app.page = :almanac(Animal.all[0])
     else => {}
   }
+}
+
+fn press_in_almanac(edit app: App, selected: Animal, key: Key) {
+  match key {
+    :up => app.page = :almanac(next_animal(selected, -1))
+    :down => app.page = :almanac(next_animal(selected, 1))
+    :enter => {
+      app.choose_fact(:animal(selected))
+      app.page = :search
+    }
+    :escape | :char('a') => app.page = :search
+    else => {}
+  }
+}
+
+fn next_animal(animal: Animal, step: Int) -> Animal {
+  Animal.all[(Int(animal) + step).floor_mod(Animal.all.size)]
 }

@@ -1,5 +1,6 @@
 // A Session runs the view with no terminal.
-import ./household { all_facts }
+import ./almanac
+import ./household { all_facts, form_facts }
 import ./street
 
 const up = "\x1b[A"
@@ -75,6 +76,30 @@ test "every fact can be reached with f" {
   }
 
   expect all_facts.all(fact => seen.has(fact))
+}
+
+test "the almanac is free, and has each animal's three figures" {
+  var player = Player()
+  screen = player.types("a")
+  for fact in all_facts[..6] {
+    figures = form_facts.map(given => {
+      tenths = almanac.lift_in_tenths(player.app.game.country().census, fact, given)
+      "×{(F64(tenths) / 10.0).to_fixed(1)}"
+    })
+
+    row = "{fact.title()} {figures.join(" ")}"
+    expect screen.lines()
+      .any(line => line.replace("━", "").words().list().join(" ").starts_with(row))
+  }
+
+  expect player.types(back).contains("11 days left") and player.app.tint() == form_facts[0]
+}
+
+test "the almanac can tint the map by any animal" {
+  var player = Player()
+  at = each(0..6)
+  screen = player.types("a" + down.repeat(at) + "\r")
+  expect player.app.tint() == all_facts[at] and screen.contains("{all_facts[at].title()}  █ none")
 }
 
 test "a wrong door says who lives there" {
