@@ -14,12 +14,13 @@ const spare_facts: List<Fact> =
   [Fact.household] + all_facts.filter(fact => not form_facts.has(fact))
 
 // The almanac holds the animal that's highlighted.
-pub type Page = search | almanac(Animal)
+pub type Page = briefing | search | almanac(Animal) | report
 
 pub type App {
-  pub page: Page = :search,
+  pub page: Page = :briefing,
   pub readonly country_number: u32,
   pub readonly game: Game,
+  pub readonly clerks_days: Size,
   // The shapes of the parts. On a street, it's still the ward's.
   pub readonly chart: Chart,
   // The position of the highlighted part.
@@ -33,7 +34,7 @@ pub fn App.new(country_number: u32) -> App {
   country = place.country(country_number)
   clerks_days = clerk.days_needed(country)
   game = Game(country, clerk.days_to_allow(clerks_days))
-  App { country_number, chart: chart_of(game), game }
+  App { country_number, chart: chart_of(game), game, clerks_days }
 }
 
 // A place's shape follows from its address, so it's the same on every visit.
@@ -86,6 +87,7 @@ pub fn App.visit_selected(edit self) {
   depth = @game.address.size
   @game.visit(@selected)
   if @game.address.size > depth { (@selected, @chart) = (0, chart_of(@game)) }
+  if @game.outcome() is not :searching { @page = :report }
 }
 
 // Goes back up a level, and selects the place that was left.
@@ -95,3 +97,6 @@ pub fn App.zoom_out(edit self) {
   @game.zoom_out()
   (@selected, @chart) = (left, chart_of(@game))
 }
+
+// After the last country comes the first.
+pub fn App.next_country(edit self) { self = App(@country_number +% 1) }

@@ -63,3 +63,16 @@ pub fn Game.zoom_out(edit self) {
 
 // The part that the lost household lives in, if it's in this place at all.
 pub fn Game.right_part(self) -> Size? { @parts.find_where(part => part.total(lost_form) > 0) }
+
+// Six zooms to the street, and one knock.
+pub const fewest_days = 7
+
+// Plays a country without a wrong turn, which is how the address is found after a search.
+pub fn go_straight(country: Place) -> Game {
+  var search = Game(country, fewest_days)
+  for _ in 0..fewest_days {
+    search.visit(search.right_part() else panic("one of the parts has the household"))
+  }
+
+  search
+}

@@ -1,6 +1,7 @@
 // The page where the search happens: the form, the days, the way here, the map and the ledger.
 import extra/tui { Frame, Run }
 import ./app { App }
+import ./game { fewest_days }
 import ./household { everyone }
 import ./ledger
 import ./map
@@ -28,6 +29,7 @@ pub fn draw(app: App, columns: Size, rows: Size) -> Frame {
     ("Enter", if app.game.here().level is :street { "knock" } else { "zoom" }),
     ("Esc", "back"),
     ("a", "almanac"),
+    ("?", "help"),
     ("q", "quit"),
   ])
   frame
@@ -65,7 +67,7 @@ fn draw_days(edit frame: Frame, app: App) {
   left = app.game.days_left()
 
   // The days are red once there are none to spare, even if this is the right place.
-  color = if left <= 7 - app.game.address.size { alarm } else { paper }
+  color = if left <= fewest_days - app.game.address.size { alarm } else { paper }
   count = "{left.with_noun("day", "days")} left"
   gauge = "●".repeat(left) + "○".repeat(app.game.visited.size)
   has_room = gauge.char_count() <= frame.columns - 66

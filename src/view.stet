@@ -5,6 +5,7 @@ import ./almanac_page
 import ./app { App }
 import ./household { Animal }
 import ./search_page
+import ./story_page
 
 const min_columns = 80
 const min_rows = 20
@@ -32,6 +33,8 @@ pub fn show(edit app: App) {
 
 fn page(app: App, columns: Size, rows: Size) -> Frame {
   match app.page {
+    :briefing => story_page.briefing(app, columns, rows)
+    :report => story_page.report(app, columns, rows)
     :search => search_page.draw(app, columns, rows)
     :almanac(selected) => almanac_page.draw(app, selected, columns, rows)
   }
@@ -39,6 +42,8 @@ fn page(app: App, columns: Size, rows: Size) -> Frame {
 
 fn press(edit app: App, key: Key) {
   match app.page {
+    :briefing => press_in_briefing(edit app, usual_key(key))
+    :report => if key is :char('n') { app.next_country() }
     :search => press_in_search(edit app, usual_key(key))
     :almanac(selected) => press_in_almanac(edit app, selected, usual_key(key))
   }
@@ -56,6 +61,14 @@ fn usual_key(key: Key) -> Key {
   }
 }
 
+fn press_in_briefing(edit app: App, key: Key) {
+  match key {
+    :enter | :escape | :char('?') => app.page = :search
+    :char('a') => app.page = :almanac(Animal.all[0])
+    else => {}
+  }
+}
+
 fn press_in_search(edit app: App, key: Key) {
   match key {
     :up => app.move_selection(-1)
@@ -67,6 +80,7 @@ fn press_in_search(edit app: App, key: Key) {
     :char('F') => app.step_spare_fact(-1)
     :enter => app.visit_selected()
     :escape => app.zoom_out()
+    :char('?') => app.page = :briefing
     :char('a') => app.page = :almanac(Animal.all[0])
     else => {}
   }

@@ -10,8 +10,11 @@ const back = "\x7f"
 
 type Player { app: App, session: ui.Session }
 
+// Returns a player who is past the briefing.
 fn Player.new(country_number: u32 = 1, size: (Int, Int) = (80, 24)) -> Player {
-  Player { app: App(country_number), session: ui.Session.new(size) }
+  var app = App(country_number)
+  app.page = :search
+  Player { app, session: ui.Session.new(size) }
 }
 
 // Types these keys, and returns the text on the screen afterward.
@@ -134,4 +137,72 @@ test "a window that's too small says so, and spends no days" {
   expect player.types("\r").contains("80 by 20") and player.app.game.days_left() == 11
   _ = player.types("q")
   expect player.session.has_quit()
+}
+
+test "the briefing comes first, fits the smallest window, and can be read again for free" {
+  var player = Player { app: App(each(1, u32.max_value())), session: ui.Session.new((80, 20)) }
+  days = player.app.game.days_left()
+  briefing = player.types("")
+  expect briefing.contains("a beekeeper") and briefing.contains("guess.")
+  expect not briefing.contains("No. ")
+  expect player.types("\r").contains("7 provinces") and player.types("?") == briefing
+  expect player.types("\r").contains("{days} days left")
+}
+
+test "the right door ends the game, with the address filled in" {
+  var player = Player()
+  for _ in 0..6 { _ = player.goes_right() }
+  door = 1 + (player.app.game.right_part() else panic("it's off the trail"))
+  screen = player.goes_right()
+  expect screen.contains("DELIVERED") and screen.contains("You took 7 of your 11 days")
+  expect screen.contains("No. {door}, {player.app.game.here().name}")
+  expect player.app.game.trail[1..].all(place => screen.contains(place.name))
+  expect player.types("\r{back}a?") == screen
+  expect player.types("n").contains("Country no. 2") and player.app.game.visited.is_empty()
+}
+
+test "when the days run out, the report says how close the player came" {
+  var player = Player()
+  depth = each(0, 2, 6)
+  for _ in 0..depth { _ = player.goes_right() }
+  right_part = player.app.game.right_part()
+  var screen = ""
+  for at in 0..player.app.game.parts.size {
+    if at != right_part {
+      screen = player.types(if depth == 6 { "\r" } else { "\r\r{back}{back}" })
+    }
+
+    _ = player.types(down)
+  }
+
+  expect screen.contains("THE COUNT HAS CLOSED") and player.app.game.visited.size == 11
+  expect screen.contains(match depth {
+    0 => "never tried the right province"
+    2 => "as far as the right county"
+    else => "as far as the right street"
+  })
+}
+
+test "n does nothing during a search, and follows the last country with the first" {
+  var player = Player(u32.max_value())
+  _ = player.types("n")
+  for _ in 0..7 { _ = player.goes_right() }
+  expect player.app.country_number == u32.max_value()
+  expect player.types("n").contains("Country no. 0")
+}
+
+// Enter is here several times so that games get deep, and end.
+const some_keys = ["\r", "\r", "\r", "\r", up, down, right, back, "f", "F", "a", "?", "n", "4", "é"]
+
+test "any keys in any window spend a day at most" (number: u32, choices: [u8], size: (u8, u8)) {
+  set_time_limit(120s)
+  var player = Player(number, (80 + size.0 % 100, 20 + size.1 % 40))
+  for choice in choices.first_items(40) {
+    key = some_keys[choice % some_keys.size]
+    spent = player.app.game.visited.size
+    expect player.types(key).contains("q quit")
+    if key != "n" {
+      expect 0 <= player.app.game.visited.size - spent <= if key == "\r" { 1 } else { 0 }
+    }
+  }
 }

@@ -1,0 +1,114 @@
+// The pages of prose: the briefing before a search, and the report after it.
+import extra/tui { Frame }
+import ./app { App }
+import ./game
+import ./household { everyone }
+import ./paint { Rgb, alarm, gray, hue, ink, night, paper, run }
+
+const card_columns = 30
+const prose_columns = 45
+
+const smudged_address: List<Text> = ["░▒░ ▒▒░░▒░ ░▒░", "▒░░▒▒░░░ ░▒▒░▒░░░", "░░▒░▒░  ░ ░░", " ░ ░"]
+
+pub fn briefing(app: App, columns: Size, rows: Size) -> Frame {
+  country = app.game.country()
+  households = country.total(everyone).with_commas()
+  var sheet = story("ONE HOUSEHOLD IN MILLIONS", paper, [
+    "This form has lost its address. Exactly one of {country.name}'s {households} households matches it. Deliver it before the count closes. You have {app.game.days_allowed} days in all.",
+    "Zooming into a place takes a day, and divides its totals among smaller places. It's six zooms to a street, and a day to knock on a door. Going back is free.",
+    "A 0 for any of the three facts rules a place out. Of the rest, try the one that's strong in all of them, and in the household's animal, which the almanac will help you guess.",
+  ])
+
+  sheet.put_frame(0, 0, form_card(app, "░▒▒░▒░░", smudged_address))
+  paint.page_with(sheet, columns, rows, [
+    ("Enter", "go to the map"),
+    ("a", "almanac"),
+    ("q", "quit"),
+  ])
+}
+
+pub fn report(app: App, columns: Size, rows: Size) -> Frame {
+  solved = game.go_straight(app.game.country())
+  door = solved.parts[solved.right_part() else panic("it's on the household's street")]
+  animal = door.census.groups[0].household.animal.phrase
+  days_taken = app.game.visited.size
+  clerk = "The office clerk, reading the same totals, needs {app.clerks_days} days."
+  var sheet = if app.game.is_delivered {
+    story("DELIVERED", hue(3), [
+      "Three children race down the gangplank, followed by {animal}. Their mother lifts her veil, and signs the form with a sticky thumb.",
+      "You took {days_taken} of your {app.game.days_allowed} days. {clerk}",
+      "Everyone in {app.game.country().name} has been counted.",
+    ])
+  } else {
+    story("THE COUNT HAS CLOSED", alarm, [
+      "The address turns up a week later, stuck to the lid of a honey jar.",
+      how_close(app, solved),
+      clerk,
+    ])
+  }
+
+  names = solved.trail[1..].reversed().map(place => copy place.name)
+  address = [
+    "{door.name}, {names[0]}",
+    "{names[1]}, {names[2]}",
+    "{names[3]}, {names[4]}",
+    names[5],
+  ]
+  sheet.put_frame(0, 0, form_card(app, animal, address))
+  paint.page_with(sheet, columns, rows, [("n", "next country"), ("q", "quit")])
+}
+
+// Names the smallest place on the right trail that the player zoomed into.
+fn how_close(app: App, solved: game.Game) -> Text {
+  depth = solved.address.size
+  for reached in reverse 1..=depth {
+    if app.game.visited.any(address => address == solved.address[..reached]) {
+      place = solved.trail[reached]
+      return "You got as far as the right {place.level.name}, {place.name}."
+    }
+  }
+
+  "You never tried the right province, {solved.trail[1].name}."
+}
+
+// Returns a sheet with a title and paragraphs, and room for the form on their left.
+fn story(title: Str, color: Rgb, paragraphs: [Text]) -> Frame {
+  left = card_columns + 3
+  var sheet = paint.blank(left + prose_columns, paint.sheet_rows), row = 2
+  sheet.put(left, 0, title, ink(color, bold: true))
+  for paragraph in paragraphs {
+    for line in tui.wrap([run(paragraph, paper)], prose_columns) {
+      sheet.put_row(left, row, line)
+      row += 1
+    }
+
+    row += 1
+  }
+
+  sheet
+}
+
+fn form_card(app: App, animal: Str, address: [Text]) -> Frame {
+  var card = Frame.new((card_columns, 17))
+  (printed, written) =
+    (ink(night.toward(gray, 60), background: paper), ink(night, bold: true, background: paper))
+  for row in 0..card.rows { card.put(0, row, " ".repeat(card_columns), printed) }
+  card.put(2, 1, "CENSUS OF {app.game.country().name.upper_ascii()}", written)
+  card.put(2, 2, "Country no. {app.country_number}", printed)
+  card.put(2, 3, "─".repeat(card_columns - 4), printed)
+
+  answers = [
+    ("Trade", "a beekeeper"),
+    ("Family", "three children"),
+    ("Home", "a houseboat"),
+    ("Animal", animal),
+  ]
+  for at, (question, answer) in answers {
+    card.put(2, 5 + at, question, printed)
+    card.put(10, 5 + at, answer, written)
+  }
+
+  card.put(2, 11, "Address", printed)
+  for at, line in address { card.put(2, 12 + at, line, written) }
+  card
+}
