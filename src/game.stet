@@ -1,4 +1,5 @@
 // One search: where the player is, what they've paid to see, and how it ends.
+import ./census { tally }
 import ./household { lost_form }
 import ./place { Place }
 
@@ -21,7 +22,18 @@ pub type Game {
   claim @trail.size == @address.size + 1
   claim @visited.size <= @days_allowed
 
+  // What's on the map follows from the country and the address, and from nothing else.
+  claim every depth in 0..@address.size {
+    @trail[depth].parts().get(@address[depth]) == @trail[depth + 1]
+  }
+  claim @parts == @trail[@address.size].parts()
+
+pub spec fn matches_in(place: Place) -> Int { tally(place.census.groups, lost_form) }
+
 pub fn Game.new(take country: Place, days_allowed: Size) -> Game {
+  claim result.trail == [country] and result.days_allowed == days_allowed
+  claim result.visited.is_empty() and not result.is_delivered
+
   Game { parts: country.parts(), trail: [country], days_allowed }
 }
 
@@ -40,6 +52,30 @@ pub fn Game.has_visited(self, part: Size) -> Bool { @visited.has(@address + [par
 // Zooms into one of the parts, or knocks if it's a door. It does nothing once the search is over.
 pub fn Game.visit(edit self, part: Size) {
   require part < @parts.size
+  claim @trail[0] == old @trail[0] and @days_allowed == old @days_allowed
+
+  spec was_searching = not old @is_delivered and old @visited.size < old @days_allowed
+  spec target = old @parts[part]
+  spec there = old @address + [part]
+  claim if not was_searching { self == old self }
+
+  // It takes a day the first time, and none after that.
+  claim if was_searching {
+    @visited == if (old @visited).has(there) { old @visited } else { old @visited + [there] }
+  }
+
+  // A knock wins if the household matches the form, and nothing else wins.
+  claim if was_searching {
+    @is_delivered == (target.level is :door and matches_in(target) > 0)
+  }
+
+  claim if was_searching {
+    if target.level is :door {
+      @address == old @address and @trail == old @trail
+    } else {
+      @address == there and @trail == old @trail + [target]
+    }
+  }
 
   if @outcome() is not :searching { return }
   if not @has_visited(part) { @visited.push(@address + [part]) }
@@ -55,6 +91,10 @@ pub fn Game.visit(edit self, part: Size) {
 
 // Goes back to the place that contains this one, if there is one and the search isn't over.
 pub fn Game.zoom_out(edit self) {
+  // It's free, and neither wins nor loses.
+  claim @visited == old @visited and @days_allowed == old @days_allowed
+  claim @is_delivered == old @is_delivered and @trail[0] == old @trail[0]
+
   if @outcome() is not :searching or @address.is_empty() { return }
   _ = @address.pop()
   _ = @trail.pop()
@@ -75,4 +115,21 @@ pub fn go_straight(country: Place) -> Game {
   }
 
   search
+}
+
+// Two searches of one country see the same at the same address, however each of them got there.
+pub proof fn order_makes_no_difference(a: Game, b: Game) {
+  require a.trail[0] == b.trail[0], a.address == b.address
+  claim a.trail == b.trail and a.parts == b.parts
+
+  prove every depth in 0..=a.address.size { a.trail[depth] == b.trail[depth] } by {
+    same_down_to(a, b, depth)
+  }
+}
+
+proof fn same_down_to(a: Game, b: Game, depth: Int) {
+  require a.trail[0] == b.trail[0], a.address == b.address, 0 <= depth <= a.address.size
+  claim a.trail[depth] == b.trail[depth]
+
+  if depth > 0 { same_down_to(a, b, depth - 1) }
 }
