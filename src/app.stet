@@ -1,7 +1,7 @@
 // The state of the interface, and what the player can do to it. It knows nothing about drawing.
 import ./chart { Chart }
 import ./clerk
-import ./game { Game }
+import ./game { Game, fewest_days, is_playable }
 import ./household { Animal, Fact, all_facts, form_facts }
 import ./place { Place }
 
@@ -29,8 +29,12 @@ pub type App {
   pub column: Column = 0,
   pub readonly spare_fact: Fact = :household,
 }
+  // Every game that's played meets the conditions under which `game.go_straight` wins.
+  claim is_playable(@game.trail[0]) and @game.days_allowed >= fewest_days
 
 pub fn App.new(country_number: u32) -> App {
+  claim result.game.visited.is_empty() and result.game.days_allowed > result.clerks_days
+
   country = place.country(country_number)
   clerks_days = clerk.days_needed(country)
   game = Game(country, clerk.days_to_allow(clerks_days))

@@ -1,7 +1,9 @@
 // One search: where the player is, what they've paid to see, and how it ends.
 import ./census { tally }
-import ./household { lost_form }
-import ./place { Place }
+import ./household { Query, lost_form }
+import ./place { Place, level_below }
+
+part game_proofs
 
 // The position of a place in its parent, for each zoom from the whole country.
 pub type Address = List<Size>
@@ -27,6 +29,16 @@ pub type Game {
     @trail[depth].parts().get(@address[depth]) == @trail[depth + 1]
   }
   claim @parts == @trail[@address.size].parts()
+
+  // The parts on the map add up to the place that they're in, and are one level below it.
+  claim every query: Query {
+    @parts.sum(part => tally(part.census.groups, query))
+      == tally(@trail[@address.size].census.groups, query)
+  }
+  claim every part in @parts { part.level == level_below(@trail[@address.size].level) }
+
+  // A door is knocked on, and never entered.
+  claim every depth in 1..@trail.size { @trail[depth].level is not :door }
 
 pub spec fn matches_in(place: Place) -> Int { tally(place.census.groups, lost_form) }
 
@@ -102,34 +114,42 @@ pub fn Game.zoom_out(edit self) {
 }
 
 // The part that the lost household lives in, if it's in this place at all.
-pub fn Game.right_part(self) -> Size? { @parts.find_where(part => part.total(lost_form) > 0) }
+pub fn Game.right_part(self) -> Size? {
+  claim (result is not none) == (matches_in(@trail[@address.size]) > 0)
+  claim if result is some(part) { part < @parts.size and matches_in(@parts[part]) > 0 }
+
+  @parts.find_where(part => part.total(lost_form) > 0)
+}
 
 // Six zooms to the street, and one knock.
 pub const fewest_days = 7
 
+// A whole country, with one household that matches the form.
+pub spec fn is_playable(country: Place) -> Bool {
+  country.level is :country and matches_in(country) == 1
+}
+
 // Plays a country without a wrong turn, which is how the address is found after a search.
-pub fn go_straight(country: Place) -> Game {
-  var search = Game(country, fewest_days)
-  for _ in 0..fewest_days {
-    search.visit(search.right_part() else panic("one of the parts has the household"))
+pub fn go_straight(country: Place, days_allowed: Size) -> Game {
+  // Any game that allows the fewest days can be won.
+  claim if is_playable(country) and days_allowed >= fewest_days { result.is_delivered }
+  claim result.trail[0] == country and result.days_allowed == days_allowed
+
+  spec is_fair = is_playable(country) and days_allowed >= fewest_days
+  var search = Game(country, days_allowed)
+  for day in 0..fewest_days {
+    invariant search.trail[0] == country and search.days_allowed == days_allowed
+    invariant search.visited.size <= day
+    invariant if is_fair and day < fewest_days {
+      not search.is_delivered
+        and search.trail[search.address.size].level.depth == day
+        and matches_in(search.trail[search.address.size]) > 0
+    }
+
+    invariant if is_fair and day == fewest_days { search.is_delivered }
+
+    if search.right_part() is some(part) { search.visit(part) }
   }
 
   search
-}
-
-// Two searches of one country see the same at the same address, however each of them got there.
-pub proof fn order_makes_no_difference(a: Game, b: Game) {
-  require a.trail[0] == b.trail[0], a.address == b.address
-  claim a.trail == b.trail and a.parts == b.parts
-
-  prove every depth in 0..=a.address.size { a.trail[depth] == b.trail[depth] } by {
-    same_down_to(a, b, depth)
-  }
-}
-
-proof fn same_down_to(a: Game, b: Game, depth: Int) {
-  require a.trail[0] == b.trail[0], a.address == b.address, 0 <= depth <= a.address.size
-  claim a.trail[depth] == b.trail[depth]
-
-  if depth > 0 { same_down_to(a, b, depth - 1) }
 }

@@ -28,7 +28,7 @@ pub fn briefing(app: App, columns: Size, rows: Size) -> Frame {
 }
 
 pub fn report(app: App, columns: Size, rows: Size) -> Frame {
-  solved = game.go_straight(app.game.country())
+  solved = game.go_straight(app.game.country(), app.game.days_allowed)
   door = solved.parts[solved.right_part() else panic("it's on the household's street")]
   animal = door.census.groups[0].household.animal.phrase
   days_taken = app.game.visited.size

@@ -1,0 +1,81 @@
+// Rules that compare two searches, and the lemmas that they need.
+part of game
+
+// Two searches of one country see the same at the same address, however each of them got there.
+pub proof fn order_makes_no_difference(a: Game, b: Game) {
+  require a.trail[0] == b.trail[0], a.address == b.address
+  claim a.trail == b.trail and a.parts == b.parts
+
+  prove every depth in 0..=a.address.size { a.trail[depth] == b.trail[depth] } by {
+    same_down_to(a, b, depth)
+  }
+}
+
+proof fn same_down_to(a: Game, b: Game, depth: Int) {
+  require a.trail[0] == b.trail[0], a.address == b.address, 0 <= depth <= a.address.size
+  claim a.trail[depth] == b.trail[depth]
+
+  if depth > 0 { same_down_to(a, b, depth - 1) }
+}
+
+// If two searches of one country each face a door that matches the form, it's the same door.
+pub proof fn only_one_door_matches(a: Game, a_door: Size, b: Game, b_door: Size) {
+  require a.trail[0] == b.trail[0], is_playable(a.trail[0])
+  require a_door < a.parts.size, a.parts[a_door].level is :door, matches_in(a.parts[a_door]) > 0
+  require b_door < b.parts.size, b.parts[b_door].level is :door, matches_in(b.parts[b_door]) > 0
+  claim a.address == b.address and a_door == b_door
+
+  at_a_street(a, a_door)
+  at_a_street(b, b_door)
+  same_turns(a, b, 6)
+  prove a.address == b.address
+  one_part_has_it(a.parts, a_door, b_door)
+}
+
+proof fn at_a_street(game: Game, door: Size) {
+  require game.trail[0].level is :country
+  require door < game.parts.size, game.parts[door].level is :door, matches_in(game.parts[door]) > 0
+  claim game.address.size == 6 and matches_in(game.trail[6]) > 0
+
+  level_follows_depth(game, game.address.size)
+}
+
+proof fn level_follows_depth(game: Game, depth: Int) {
+  require game.trail[0].level is :country, 0 <= depth <= game.address.size
+  claim game.trail[depth].level.depth == depth
+
+  if depth > 0 { level_follows_depth(game, depth - 1) }
+}
+
+// Every place on the way to a match has a match.
+proof fn matches_above(game: Game, depth: Int) {
+  require matches_in(game.trail[game.address.size]) > 0, 0 <= depth <= game.address.size
+  claim matches_in(game.trail[depth]) > 0
+  decreases game.address.size - depth
+
+  if depth < game.address.size { matches_above(game, depth + 1) }
+}
+
+proof fn same_turns(a: Game, b: Game, depth: Int) {
+  require a.trail[0] == b.trail[0], matches_in(a.trail[0]) == 1
+  require 0 <= depth <= a.address.size, a.address.size == b.address.size
+  require matches_in(a.trail[a.address.size]) > 0, matches_in(b.trail[b.address.size]) > 0
+  claim a.trail[depth] == b.trail[depth] and matches_in(a.trail[depth]) == 1
+  claim every above in 0..depth { a.address[above] == b.address[above] }
+
+  if depth > 0 {
+    same_turns(a, b, depth - 1)
+    matches_above(a, depth)
+    matches_above(b, depth)
+    one_part_has_it(a.trail[depth - 1].parts(), a.address[depth - 1], b.address[depth - 1])
+  }
+}
+
+proof fn one_part_has_it(parts: [Place], i: Int, j: Int) {
+  require parts.sum(part => tally(part.census.groups, lost_form)) == 1
+  require 0 <= i < parts.size,
+    0 <= j < parts.size,
+    matches_in(parts[i]) > 0,
+    matches_in(parts[j]) > 0
+  claim i == j and matches_in(parts[i]) == 1
+}
