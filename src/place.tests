@@ -52,3 +52,14 @@ test "no part has the name of the place that contains it" {
     }
   }
 }
+
+fn street_sizes(place: Place) -> List<Size> {
+  if place.level is :street { return [place.total(everyone)] }
+  place.parts().flat_map(part => street_sizes(part))
+}
+
+// This country once had 15 empty streets, and one of 84 doors.
+test "streets are neither empty nor endless" {
+  set_time_limit(120s)
+  expect street_sizes(country(0)).all(size => 1 <= size <= 60)
+}

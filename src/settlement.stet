@@ -6,7 +6,7 @@
 // traits are common.
 import random { Rng }
 import ./census { Census }
-import ./household { Animal, Children, Home, Household, Trade, everyone, lost_form }
+import ./household { Animal, Children, Home, Household, Query, Trade, everyone, lost_form }
 import ./nation { is_moored_beekeeper }
 
 pub const part_count = 7
@@ -31,7 +31,7 @@ data Character {
 
 // Returns a row for each of the census's groups, with a weight for each part.
 pub fn weights(census: Census, edit rng: Rng) -> List<List<Size>> {
-  grounds = invent_grounds(census.total(lost_form) > 0, edit rng)
+  grounds = invent_grounds(census, edit rng)
   characters = grounds.map(ground => invent_character(ground, edit rng))
   var rows = census.groups.map(group => characters.map(part => part.pull_on(group.household)))
   even_out(edit rows, census, characters)
@@ -43,7 +43,16 @@ pub fn weights(census: Census, edit rng: Rng) -> List<List<Size>> {
 
 // On the right trail there are always several leads to choose from. Off it there are few, so that
 // a wrong turn soon shows itself.
-fn invent_grounds(is_on_trail: Bool, edit rng: Rng) -> List<Ground> {
+fn invent_grounds(census: Census, edit rng: Rng) -> List<Ground> {
+  // Without bees or without boats there's nothing to keep apart. Crowding the rest into half of the
+  // parts at every zoom would end in wards where everyone keeps bees, and half the streets are
+  // empty.
+  if census.total(Query { trade: :beekeeper }) == 0
+      or census.total(Query { home: :houseboat }) == 0 {
+    return List.filled(part_count, Ground.both)
+  }
+
+  is_on_trail = census.total(lost_form) > 0
   lead_counts: List<Int> = if is_on_trail { [3, 3, 4] } else { [0, 0, 0, 0, 1] }
   var grounds = List.filled(lead_counts[rng.below(lead_counts.size)], Ground.both)
   others: [Ground; 7] = [:meadows, :water, :meadows, :water, :neither, :meadows, :water]

@@ -1,5 +1,4 @@
 import random
-import ./household { Query }
 
 fn provinces(seed: Int) -> List<Census> {
   var rng = random.new(seed)
