@@ -1,3 +1,6 @@
+import ./census { Census }
+import ./search_page
+
 test "the selection wraps around, and comes back to the place that was left" {
   var app = App(1)
   app.move_selection(-1)
@@ -21,4 +24,14 @@ test "stepping through the spare facts goes both ways" {
   expect app.tint() == :animal(:cat)
   app.step_spare_fact(-2)
   expect app.tint() == :home(:cottage)
+}
+
+// Chance could leave a street empty, though a survey of 100 countries found none.
+test "a street where nobody lives can be shown, and takes no days" {
+  empty = Place { name: "Ghost Lane", level: :street, seed: 0, census: Census { groups: [] } }
+  var app = App { ..App(1), game: Game(empty, 11) }
+  app.move_selection(1)
+  app.visit_selected()
+  screen = search_page.draw(app, 80, 24).text()
+  expect screen.contains("Nobody lives here") and screen.contains("11 days left")
 }
