@@ -1,4 +1,4 @@
-// one-household [--country N]
+// one-household [COUNTRY]
 //
 // A search for one household in an invented country, played on the terminal.
 import cli
@@ -11,10 +11,10 @@ import ./view
 
 // Find the one household in millions that a lost census form belongs to.
 data Options {
-  country: u32?,  // play country number N, and not a random one
+  country: u32?,  // the number of the country to play, or a random one if left out
 }
 
-Options is cli.Cli { country as "--country N" }
+Options is cli.Cli { country as "COUNTRY" }
 
 // A random country has a number that's short enough to pass on to a friend.
 const random_countries = 1_000_000

@@ -36,3 +36,15 @@ test "it says so if there's no terminal" {
   Terminal.attached = false
   expect main() == 1 and Log.lines.any(line => line.contains("can't use the terminal"))
 }
+
+test "a number chooses the country" {
+  run_as_written()
+  Env.arguments = ["4294967295"]
+  Stdin.after(1s, "q")
+  expect main() == 0 and Stdout.out.contains("4294967295")
+}
+
+test "a country's number has to be in range" {
+  Env.arguments = [each("-1", "4294967296", "Ruritania")]
+  expect main() == 2
+}

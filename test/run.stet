@@ -1,11 +1,20 @@
-// Types into the built program, PROGRAM, on a terminal of its own, and checks what it draws.
-//
-// Keep this to starting, a key or two and quitting. Test whole screens with a ui.Session.
+// Plays a whole game in the built program, PROGRAM, on a terminal of its own.
 import exec
 import net
 import settings
 import tasks
 import extra/tui
+
+// The way to the lost household in country 2027: each ledger's heading, and the row to choose.
+const route: List<(Text, Size)> = [
+  ("7 provinces", 3),
+  ("7 counties", 4),
+  ("7 districts", 4),
+  ("7 parishes", 4),
+  ("7 wards", 1),
+  ("7 streets", 1),
+  (" doors", 6),
+]
 
 // Plays the program's output on `screen`, which is a terminal emulator, until that shows `text`.
 fn wait_for(terminal: net.Conn, edit screen: tui.Pane, text: Str) {
@@ -25,15 +34,19 @@ fn main() {
     input_permit: exec.any_input(),
   }
 
-  // To pass arguments, write "{program} ARG" in place of `program`.
-  :started(child) = exec.start(program, options) else panic("it didn't start")
+  :started(child) = exec.start("{program} 2027", options) else panic("it didn't start")
   terminal = Exec.stream(child, :input) else panic("it has no terminal")
   var screen = tui.Pane.new(80, 24, 0)
   wait_for(terminal, edit screen, "ONE HOUSEHOLD IN MILLIONS")
   terminal.add("\r".bytes)
-  wait_for(terminal, edit screen, "7 provinces")
-  terminal.add("\r".bytes)
-  wait_for(terminal, edit screen, "7 counties")
+  for (level, part) in route {
+    wait_for(terminal, edit screen, level)
+    terminal.add(("j".repeat(part) + "\r").bytes)
+  }
+
+  wait_for(terminal, edit screen, "You took 7 of your")
+  terminal.add("n".bytes)
+  wait_for(terminal, edit screen, "Country no. 2028")
   terminal.add("q".bytes)
 
   // Read to the end, since it can't end while the terminal's buffer is full.
