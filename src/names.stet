@@ -9,8 +9,8 @@ const land_stems: List<Text> = [
 const land_endings: List<Text> = ["avia", "emark", "esse", "ovia", "andy", "enland", "ory", "ania"]
 
 const town_stems: List<Text> = [
-  "Ash", "Bram", "Crow", "Dun", "Elder", "Fox", "Gorse", "Hazel", "Ink", "Kings", "Lark", "Moss",
-  "Nettle", "Otter", "Plum", "Quill", "Rook", "Salt", "Thorn", "Upper", "Vetch", "Wren", "Yew",
+  "Ash", "Bram", "Crow", "Dun", "Elder", "Fox", "Gorse", "Hazel", "Ink", "Kiln", "Lark", "Moss",
+  "Nettle", "Otter", "Plum", "Quern", "Rook", "Salt", "Thorn", "Upper", "Vetch", "Wren", "Yew",
 ]
 
 const town_endings: List<Text> = [
