@@ -14,3 +14,13 @@
 6. They're also enough for someone who can only read the totals that I can.
 
 ## Other rules
+- A game has 11 days, or one more than the clerk needs if that's longer. The clerk always tries the untried part that would have the most matches if its traits were mixed at random.
+- The count closes as soon as the last day is spent, unless it was spent on the right door. The days turn red when there are none to spare.
+- A wrong door says who lives there. Knocking on it again is free.
+- The tint shows each part's total against the largest on the map, and not its share of households. A total of 0 is gray. The parts of a place have about equal numbers of households.
+- The map and the ledger only give totals of single facts. The almanac only has national figures, and is free to read.
+- Two other beekeepers live on houseboats, both on the lost household's street, with other numbers of children.
+- The report gives the address and the clerk's days, whether the form was delivered or not.
+- A country's number is from 0 to 4294967295, and a random one is below a million. `n` goes to the next number.
+- Nothing is saved, and `q` quits without asking.
+- In a window that's too small, the game asks for a larger one, and every key but `q` and the terminal's own (such as Ctrl-C) is ignored.
