@@ -91,8 +91,6 @@ pub fn Census.one_by_one(self, edit rng: Rng) -> List<Census> {
 
   var parts = List<Census>()
   for at, group in @groups {
-    invariant every query: Query { joint_tally(parts, query) == tally(@groups[..at], query) }
-
     for done in 0..group.count {
       invariant every query: Query {
         joint_tally(parts, query)

@@ -138,7 +138,6 @@ pub fn go_straight(country: Place, days_allowed: Size) -> Game {
   spec is_fair = is_playable(country) and days_allowed >= fewest_days
   var search = Game(country, days_allowed)
   for day in 0..fewest_days {
-    invariant search.trail[0] == country and search.days_allowed == days_allowed
     invariant search.visited.size <= day
     invariant if is_fair and day < fewest_days {
       not search.is_delivered

@@ -6,16 +6,7 @@ pub proof fn order_makes_no_difference(a: Game, b: Game) {
   require a.trail[0] == b.trail[0], a.address == b.address
   claim a.trail == b.trail and a.parts == b.parts
 
-  prove every depth in 0..=a.address.size { a.trail[depth] == b.trail[depth] } by {
-    same_down_to(a, b, depth)
-  }
-}
-
-proof fn same_down_to(a: Game, b: Game, depth: Int) {
-  require a.trail[0] == b.trail[0], a.address == b.address, 0 <= depth <= a.address.size
-  claim a.trail[depth] == b.trail[depth]
-
-  if depth > 0 { same_down_to(a, b, depth - 1) }
+  prove every depth in 0..=a.address.size { a.trail[depth] == b.trail[depth] }
 }
 
 // If two searches of one country each face a door that matches the form, it's the same door.
@@ -28,8 +19,6 @@ pub proof fn only_one_door_matches(a: Game, a_door: Size, b: Game, b_door: Size)
   at_a_street(a, a_door)
   at_a_street(b, b_door)
   same_turns(a, b, 6)
-  prove a.address == b.address
-  one_part_has_it(a.parts, a_door, b_door)
 }
 
 proof fn at_a_street(game: Game, door: Size) {
