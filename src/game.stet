@@ -106,6 +106,9 @@ pub fn Game.zoom_out(edit self) {
   // It's free, and neither wins nor loses.
   claim @visited == old @visited and @days_allowed == old @days_allowed
   claim @is_delivered == old @is_delivered and @trail[0] == old @trail[0]
+  claim if not @is_delivered and @visited.size < @days_allowed and not (old @address).is_empty() {
+    @address == (old @address)[..old @address.size - 1]
+  }
 
   if @outcome() is not :searching or @address.is_empty() { return }
   _ = @address.pop()
