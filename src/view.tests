@@ -1,33 +1,7 @@
-// A Session runs the view with no terminal.
 import ./almanac
 import ./household { all_facts, form_facts }
+import ./player { Player, back, down, right, up }
 import ./street
-
-const up = "\x1b[A"
-const down = "\x1b[B"
-const right = "\x1b[C"
-const back = "\x7f"
-
-type Player { app: App, session: ui.Session }
-
-// Returns a player who is past the briefing.
-fn Player.new(country_number: u32 = 1, size: (Int, Int) = (80, 24)) -> Player {
-  var app = App(country_number)
-  app.page = :search
-  Player { app, session: ui.Session.new(size) }
-}
-
-// Types these keys, and returns the text on the screen afterward.
-fn Player.types(edit self, keys: Str) -> Text {
-  @session.send_keys(keys, uses_alt: false)
-  @session.render((edit provider) => with ui.View = edit provider { show(edit @app) }).text()
-}
-
-// Selects the part that the lost household is in, and goes there.
-fn Player.goes_right(edit self) -> Text {
-  part = @app.game.right_part() else panic("it's off the trail")
-  @types(down.repeat(part) + "\r")
-}
 
 // The four totals on the ledger's row for this place.
 fn totals_on(screen: Str, name: Str) -> List<Int> {

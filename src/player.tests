@@ -1,0 +1,63 @@
+// A player for the tests, who types keys into the real view. A Session runs it with no terminal.
+import random
+import extra/term_ui as ui
+import extra/tui { Frame }
+import ./app { App }
+import ./screen { Screen }
+import ./view
+
+pub const up = "\x1b[A"
+pub const down = "\x1b[B"
+pub const right = "\x1b[C"
+pub const back = "\x7f"
+
+pub data Player { app: App, session: ui.Session }
+
+// Returns a player who is past the briefing.
+pub fn Player.new(country_number: u32 = 1, size: (Int, Int) = (80, 24)) -> Player {
+  var app = App(country_number)
+  app.page = :search
+  Player { app, session: ui.Session.new(size) }
+}
+
+fn Player.frame_after(edit self, keys: Str) -> Frame {
+  @session.send_keys(keys, uses_alt: false)
+  @session.render((edit provider) => with ui.View = edit provider { view.show(edit @app) })
+}
+
+// Types these keys, and returns the text on the screen afterward.
+pub fn Player.types(edit self, keys: Str) -> Text { @frame_after(keys).text() }
+
+// The same, with the screen's colors.
+pub fn Player.sees(edit self, keys: Str) -> Screen { Screen(@frame_after(keys)) }
+
+// The keys that move the selection to this part.
+pub fn Player.keys_to(self, part: Size) -> Text {
+  down.repeat((part - @app.selected).floor_mod(@app.game.parts.size))
+}
+
+// Selects the part that the lost household is in, and goes there.
+pub fn Player.goes_right(edit self) -> Text {
+  part = @app.game.right_part() else panic("it's off the trail")
+  @types(@keys_to(part) + "\r")
+}
+
+// Goes down to a street, changing the facts and the tint on the way, and calls `look` with each
+// screen. It takes the right turn `right_turns` times and then any turn. It makes two detours and
+// knocks on two wrong doors, which leaves a day.
+pub fn Player.tours(edit self, right_turns: Size, look: fn(App, Screen)) {
+  var rng = random.new(@app.country_number)
+  detours = [rng.below(3), 3 + rng.below(3)]
+  for depth in 0..8 {
+    right_part = @app.game.right_part()
+    var others = List.filled_by(@app.game.parts.size, at => at).filter(at => at != right_part)
+    rng.shuffle(edit others)
+    if detours.has(depth) { _ = @types("{@keys_to(others[1])}\r{back}") }
+
+    part = if depth < right_turns { right_part else panic("it's off the trail") } else { others[0] }
+    screen = @sees("f".repeat(rng.below(8)) + right.repeat(rng.below(4)) + @keys_to(part))
+    look(@app, screen)
+    next = @sees("\r")
+    look(@app, next)
+  }
+}

@@ -1,0 +1,107 @@
+// Reads a screen as a player would, for the tests. It calls nothing of the game's.
+import extra/tui { Frame, Style }
+
+pub data Cell { char: Char, style: Style }
+
+pub data Screen { text: Text, cells: List<List<Cell>> }
+
+pub fn Screen.new(frame: Frame) -> Screen {
+  cells = frame.runs().map(runs => {
+    runs.flat_map(run => run.text.char_list().map(char => Cell { char, style: run.style }))
+  })
+
+  Screen { text: frame.text(), cells }
+}
+
+// A word, which takes up the columns `start..end` of a row.
+pub data Word { text: Text, row: Size, start: Size, end: Size, style: Style }
+
+// The words in some columns of a row. The lines and blocks of a picture count as spaces.
+pub fn Screen.words(self, row: Size, start: Size, end: Size) -> List<Word> {
+  var words = List<Word>()
+  for column in start..end {
+    cell = @cells[row][column]
+    if cell.char is ' ' | '█' | '▀' | '▄' | '▟' | '▙' | '─' { continue }
+    if words.last()?.end != column {
+      words.push(Word { text: "", row, start: column, end: column, style: cell.style })
+    }
+
+    edit word = words.last() else panic("one was just pushed")
+    word.text.push_char(cell.char)
+    word.end += 1
+  }
+
+  words
+}
+
+pub fn joined(words: [Word]) -> Text { words.map(word => copy word.text).join(" ") }
+
+pub fn Word.number(self) -> Int {
+  @text.replace(",", "").to_int() else panic("{@text} isn't a number")
+}
+
+// One row of the ledger. `bars` has the length of the bar under each total, if there's room.
+pub data Entry {
+  name: Text,
+  is_ticked: Bool,
+  is_selected: Bool,
+  totals: List<Int>,
+  bars: List<Int> = [],
+}
+
+pub data Ledger {
+  left: Size,
+  // The top row's words, and those of them that are highlighted.
+  headings: Text,
+  tinted_heading: Text,
+  entries: List<Entry>,
+  has_more_above: Bool,
+  has_more_below: Bool,
+  sum: Entry,
+}
+
+// The ledger is found by its two rules, wherever the window's size has put it.
+pub fn Screen.ledger(self) -> Ledger {
+  rules = List
+    .filled_by(@cells.size, row => row)
+    .filter(row => { @cells[row].any(cell => cell.char is '─') })
+
+  [top, bottom] = rules else panic("there's no ledger in\n{@text}")
+  left = @cells[top].find_where(cell => cell.char is '─') else panic("it has a rule")
+  rows = List.filled_by(@cells.size, row => @words(row, left, @cells[row].size))
+  ends = rows[bottom + 1].last_items(4).map(word => word.end)
+  if not ends.all(end => rows[top - 1].any(word => word.end == end)) {
+    panic("the headings aren't above the totals in\n{@text}")
+  }
+
+  var entries = List<Entry>()
+  for words in rows[top + 1..bottom] {
+    if words.all(word => word.text.starts_with("▔")) {
+      edit above = entries.last() else panic("bars come after totals")
+      above.bars = ends.map(end => end - (words.first_where(bar => bar.end == end)?.start else end))
+    } else {
+      if words.last_items(4).map(word => word.end) != ends { panic("a row is askew in\n{@text}") }
+      entries.push(entry_of(words))
+    }
+  }
+
+  Ledger {
+    left,
+    headings: joined(rows[top - 1]),
+    tinted_heading: joined(rows[top - 1].filter(word => word.style.reverse)),
+    entries,
+    has_more_above: joined(rows[top]) == "↑ more",
+    has_more_below: joined(rows[bottom]) == "↓ more",
+    sum: entry_of(rows[bottom + 1]),
+  }
+}
+
+fn entry_of(words: [Word]) -> Entry {
+  name = words[..words.size - 4].filter(word => word.text != "✓")
+  Entry {
+    name: joined(name),
+    is_ticked: words[0].text == "✓",
+    is_selected: name.any(word => word.style.reverse),
+    totals: words.last_items(4).map(word => word.number()),
+  }
+}
