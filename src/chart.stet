@@ -15,7 +15,7 @@ pub type Cell = sea | beyond | part(u8)
 // A position on a chart, from (0, 0) at the top left to (1, 1).
 pub type Point = Vec2<F64>
 
-// `centers` has the middle of each part, from north to south.
+// `centers` has a point well inside each part, from north to south.
 pub type Chart { cells: List<Cell>, pub readonly centers: List<Point> }
 
 // Returns an island.
@@ -37,10 +37,11 @@ pub fn Chart.at(self, point: Point) -> Cell {
   @cells[cell_number(point.y) * side + cell_number(point.x)]
 }
 
-// Returns the chart of one part, which is stretched to fill it.
+// Returns the chart of one part, which is stretched to fill it. If the part is in pieces, that goes
+// for the largest, or a distant scrap would keep it small and leave no room for its own parts.
 pub fn Chart.zoom(self, part: Size, seed: u64) -> Chart {
   var rng = random.new(seed)
-  (low, high) = bounds(indexes_of(@cells, part))
+  (low, high) = bounds(largest_piece(indexes_of(@cells, part)))
   (middle, span) = (low.mix(high, 0.5), (high - low).scale(1.07))
   (across, down) = (Noise(edit rng), Noise(edit rng))
   cells = List.filled_by(side * side, index => {
@@ -60,12 +61,13 @@ pub fn Chart.zoom(self, part: Size, seed: u64) -> Chart {
 fn divided(take cells: List<Cell>, edit rng: Rng) -> Chart {
   var regions = List<List<Size>>()
   cut(indexes_of(cells, 0), part_count, edit regions, edit rng)
-  regions.sort_by(region => center(region).y)
-  for number, region in regions {
+  var parts = regions.map(region => (heart(region), copy region))
+  parts.sort_by(part => part.0.y)
+  for number, (_, region) in parts {
     for index in region { cells[index] = :part(u8(number)) }
   }
 
-  Chart { cells, centers: regions.map(region => center(region)) }
+  Chart { cells, centers: parts.map(part => part.0) }
 }
 
 // Cuts a region into `count`, each time along a wavy line across its length.
@@ -110,6 +112,42 @@ fn indexes_of(cells: [Cell], part: Size) -> List<Size> {
   indexes
 }
 
+// The largest set of a region's cells that are joined side to side.
+fn largest_piece(region: [Size]) -> List<Size> {
+  var is_left = mask_of(region), largest = List<Size>()
+  for start in region {
+    if not is_left[start] { continue }
+    is_left[start] = false
+    var piece: List<Size> = [start], done = 0
+    while done < piece.size {
+      for step in [(-1, 0), (1, 0), (0, -1), (0, 1)] {
+        if moved(piece[done], step) is some(next) and is_left[next] {
+          is_left[next] = false
+          piece.push(next)
+        }
+      }
+
+      done += 1
+    }
+
+    if piece.size > largest.size { largest = piece }
+  }
+
+  largest
+}
+
+fn mask_of(region: [Size]) -> List<Bool> {
+  var is_inside = List.filled(side * side, false)
+  for index in region { is_inside[index] = true }
+  is_inside
+}
+
+// The cell that's this far to the right and down, if it's on the chart.
+fn moved(index: Size, step: (Int, Int)) -> Size? {
+  (x, y) = (index % side + step.0, index / side + step.1)
+  if 0 <= x < side and 0 <= y < side { y * side + x } else { none }
+}
+
 // The top left and bottom right corners of a region.
 fn bounds(region: [Size]) -> (Point, Point) {
   var low: Point = vec2(1.0, 1.0), high: Point = vec2(0.0, 0.0)
@@ -125,6 +163,29 @@ fn center(region: [Size]) -> Point {
   for index in region { sum += point_of(index) }
   sum.scale(1.0 / F64(region.size))
 }
+
+// The cell that's nearest to a region's center, of those that are best surrounded by the region.
+// The center itself is outside a region that's bent, or in pieces.
+fn heart(region: [Size]) -> Point {
+  (is_inside, middle) = (mask_of(region), center(region))
+  best = region.min_by(index => {
+    inside = surroundings.count(step => moved(index, step) is some(near) and is_inside[near])
+    (-inside, (point_of(index) - middle).length())
+  })
+
+  point_of(best else panic("every part has cells"))
+}
+
+const surroundings: List<(Int, Int)> = [
+  (-6, 0),
+  (6, 0),
+  (0, -6),
+  (0, 6),
+  (-3, -3),
+  (3, -3),
+  (-3, 3),
+  (3, 3),
+]
 
 fn point_of(index: Size) -> Point {
   vec2(F64(index % side) + 0.5, F64(index / side) + 0.5).scale(1.0 / F64(side))

@@ -104,7 +104,8 @@ fn Label.touches(self, other: Label) -> Bool {
     and other.column <= @column + @width()
 }
 
-// Puts each label as near to its part's center as the earlier labels allow.
+// Puts each label as near to its part's center as the earlier labels allow, with the middle of its
+// total on that part.
 fn labels(app: App, totals: [Size], columns: Size, rows: Size) -> List<Label> {
   var placed = List<Label>()
   for at, part in app.game.parts {
@@ -121,10 +122,13 @@ fn labels(app: App, totals: [Size], columns: Size, rows: Size) -> List<Label> {
       row: (row + down).clamp(0, rows - 2),
     })
 
-    placed.push(
-      spots.min_by(spot => placed.count(other => spot.touches(other)))
-        else panic("there are nudges")
-    )
+    best = spots.min_by(spot => {
+      (x, y) = (spot.column + (spot.width() - 1) / 2, 2 * (spot.row + 1))
+      is_astray = cell_under(app, x, y, (columns, 2 * rows)) != :part(u8(at))
+      (placed.count(other => spot.touches(other)), is_astray)
+    })
+
+    placed.push(best else panic("there are nudges"))
   }
 
   placed

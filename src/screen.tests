@@ -105,3 +105,48 @@ fn entry_of(words: [Word]) -> Entry {
     totals: words.last_items(4).map(word => word.number()),
   }
 }
+
+// A label on the map: a name, or its initial, above a total.
+pub data Label { name: Word, total: Word }
+
+// The picture beside the ledger, which takes up the columns `left..right` and the rows
+// `top..bottom`.
+pub data Picture {
+  left: Size,
+  right: Size,
+  top: Size,
+  bottom: Size,
+  words: List<Word>,
+  legend: List<Word>,
+}
+
+// A street's name counts as one word in a picture.
+const street_endings: List<Text> = ["Lane", "Row", "Walk", "Way", "Yard", "End", "Road"]
+
+pub fn Screen.picture(self) -> Picture {
+  (top, bottom, right) = (2, @cells.size - 3, @ledger().left - 1)
+  legend = @words(bottom, 0, right)
+  var words = List<Word>()
+  for row in top..bottom {
+    for word in @words(row, 0, right) {
+      if street_endings.has(word.text) and edit words.last() is some(name) {
+        (name.text, name.end) = ("{name.text} {word.text}", word.end)
+      } else {
+        words.push(word)
+      }
+    }
+  }
+
+  Picture { left: legend[0].start, right, top, bottom, words, legend }
+}
+
+// Pairs each name with the number that's right below it.
+pub fn Picture.labels(self) -> List<Label> {
+  @words.filter(word => not word.text[0].is_digit()).filter_map(name => {
+    total = try @words.first_where(word => {
+      word.row == name.row + 1 and word.start < name.end and name.start < word.end
+    })
+
+    Label { name, total }
+  })
+}

@@ -1,8 +1,10 @@
 // The player decides by this page, so these tests read all of it and compare it with the game.
+import vectors { vec2 }
+import extra/tui { Color }
 import ./household { Fact, form_facts }
 import ./place { Place }
 import ./player { Player }
-import ./screen { Ledger, Screen }
+import ./screen { Ledger, Picture, Screen, joined }
 
 // The smallest, the usual, the first with bars, one between the ledger's limits, and a large one.
 const windows: List<(Int, Int)> = [(80, 20), (80, 24), (81, 22), (125, 31), (200, 60)]
@@ -16,12 +18,37 @@ test "the page is true on and off the trail, down to the doors, in any window" {
   expect player.app.game.visited.size >= 9 and player.app.game.here().level is :street
 }
 
+// These maps had parts in pieces, which left a label adrift, or no room for the parts below.
+test "a place that's in pieces has a true map" {
+  routes: List<(u32, List<Size>)> = [
+    (23, [2, 2, 1, 1, 0]),
+    (62, [2, 6, 3, 5, 0]),
+    (1942, [2, 0, 3, 0, 0]),
+  ]
+  (country, route) = each(routes)
+  var player = Player(country, each((80, 20), (103, 24)))
+  for part in route {
+    screen = player.sees(player.keys_to(part) + "\r")
+    expect_true_page(player.app, screen)
+  }
+}
+
 fn expect_true_page(app: App, screen: Screen) {
   ledger = screen.ledger()
   expect_true_ledger(app, ledger)
 
   // There are bars whenever each part can have two rows.
   if 2 * app.game.parts.size <= screen.cells.size - 8 { expect_true_bars(ledger) }
+
+  picture = screen.picture()
+  expect joined(picture.legend) == "{facts_of(app)[app.column].title()} none most"
+  expect picture.legend[0].style.color == hue(app.column).color()
+  if app.game.here().level is :street {
+    expect_true_street(app, screen, picture)
+  } else {
+    expect_true_labels(app, picture)
+    expect_true_shapes(app, screen, picture)
+  }
 }
 
 fn facts_of(app: App) -> List<Fact> { form_facts[..] + [app.spare_fact] }
@@ -69,5 +96,87 @@ fn expect_true_bars(ledger: Ledger) {
     for entry in ledger.entries {
       expect entry.bars[column] == (entry.totals[column] * longest).ceil_div(max(most, 1))
     }
+  }
+}
+
+fn tinted_totals_of(app: App) -> List<Size> {
+  app.game.parts.map(part => part.total(facts_of(app)[app.column].query()))
+}
+
+fn shades_of(app: App) -> List<Color> {
+  totals = tinted_totals_of(app)
+  totals.map(total => map.shade(total, totals.max() else 0, hue(app.column)).color())
+}
+
+// The part whose shape is under a pixel. A cell has two pixels, one above the other.
+fn part_under(app: App, picture: Picture, column: Int, half_row: Int) -> Size? {
+  x = F64(column - picture.left) / F64(picture.right - picture.left)
+  y = F64(half_row - 2 * picture.top) / F64(2 * (picture.bottom - picture.top))
+  :part(number) = app.chart.at(vec2(x, y)) else return none
+  number
+}
+
+fn expect_true_labels(app: App, picture: Picture) {
+  (labels, totals, shades) = (picture.labels(), tinted_totals_of(app), shades_of(app))
+  expect labels.size == 7 and picture.words.size == 14
+  for at, part in app.game.parts {
+    name = if picture.right - picture.left >= 56 { part.name[..] } else { part.name[..1] }
+    written = if was_visited(app, at) { "✓{name}" } else { "{name}" }
+    label = labels.first_where(label => label.name.text == written) else panic("{written} is lost")
+    expect label.total.number() == totals[at]
+    expect label.total.style.reverse == (at == app.selected)
+    if at != app.selected { expect label.total.style.background == shades[at] }
+
+    // It's written on its own part, or at least reaches into it.
+    var is_on_its_part = false
+    for word in [label.name, label.total] {
+      for column in word.start..word.end {
+        for half_row in 2 * word.row..2 * word.row + 2 {
+          if part_under(app, picture, column, half_row) == at { is_on_its_part = true }
+        }
+      }
+    }
+
+    expect is_on_its_part
+  }
+}
+
+// Each shape is filled with its own part's shade, and the light outline is the selected part's.
+fn expect_true_shapes(app: App, screen: Screen, picture: Picture) {
+  shades = shades_of(app)
+  var outline_cells = 0
+  for row in picture.top..picture.bottom {
+    for column in picture.left..picture.right {
+      cell = screen.cells[row][column]
+      if cell.char is ' ' and not cell.style.reverse {
+        if part_under(app, picture, column, 2 * row) is some(at) {
+          expect cell.style.background == shades[at]
+        }
+      } else if cell.char is '█' | '▀' | '▄' and cell.style.color == paper.color() {
+        near = List.filled_by(6, at => part_under(app, picture, column + at % 2, 2 * row + at / 2))
+        expect near.has(app.selected)
+        outline_cells += 1
+      }
+    }
+  }
+
+  expect outline_cells > 0
+}
+
+fn expect_true_street(app: App, screen: Screen, picture: Picture) {
+  houses = picture.words.sorted_by(house => (house.end - house.text.count("✓"), house.row))
+  doors = houses.map(house => (house.text.trim_suffix("✓").to_int() else panic("{house.text}")) - 1)
+  expect doors == List.filled_by(doors.size, at => doors[0] + at) and doors.has(app.selected)
+  if app.game.parts.size <= 30 { expect doors.size == app.game.parts.size }
+
+  totals = tinted_totals_of(app)
+  for at, house in houses {
+    door = doors[at]
+    walls = if totals[door] == 1 { hue(app.column) } else { map.shade(0, 1, paper) }
+    roof = if door == app.selected { paper } else { walls.toward(paint.night, 35) }
+    expect house.style.background == walls.color()
+    expect screen.cells[house.row - 1][house.start].style.color == roof.color()
+    expect house.text.ends_with("✓") == was_visited(app, door)
+    expect house.style.underline == (door == app.selected)
   }
 }
