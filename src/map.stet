@@ -158,7 +158,7 @@ pub fn legend(app: App, columns: Size) -> Frame {
   labels = [
     run("{app.tint().title()}  ", tint, bold: true),
     run("█", untinted),
-    run(" none  ", gray),
+    run(" none ", gray),
   ]
   frame.put_row(0, 0, labels + steps + [run(" most", gray)])
   frame

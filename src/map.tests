@@ -26,7 +26,7 @@ test "a larger total is brighter, and none looks different from a few" {
 test "each part is labeled with its total, on the smallest map and a large one" {
   var app = App(u32(each(0..20)))
   app.choose_fact(:household)
-  (columns, rows) = each((34, 15), (90, 40))
+  (columns, rows) = each((33, 15), (34, 15), (90, 40))
   text = draw(app, columns, rows).text()
   expect app.tinted_totals().all(total => text.contains(total.with_commas()))
 }

@@ -10,7 +10,9 @@ import ./paint { alarm, gray, hue, ink, paper, put_right, run }
 
 const header_rows = 2
 const footer_rows = 2
-const min_ledger_columns = 43
+
+// This leaves a space between the longest country name and the widest totals.
+const min_ledger_columns = 44
 const max_ledger_columns = 62
 
 pub fn draw(app: App, columns: Size, rows: Size) -> Frame {

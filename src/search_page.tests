@@ -33,6 +33,13 @@ test "a place that's in pieces has a true map" {
   }
 }
 
+// Country 51's name has ten letters, and once ran into its total of beekeepers.
+test "the longest name and the widest totals fit the smallest ledger" {
+  var player = Player(51, (80, 20))
+  screen = player.sees("f".repeat(each(0, 6)))
+  expect_true_page(player.app, screen)
+}
+
 fn expect_true_page(app: App, screen: Screen) {
   ledger = screen.ledger()
   expect_true_ledger(app, ledger)
