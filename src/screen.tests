@@ -36,6 +36,9 @@ pub fn Screen.words(self, row: Size, start: Size, end: Size) -> List<Word> {
 
 pub fn joined(words: [Word]) -> Text { words.map(word => copy word.text).join(" ") }
 
+// A row's words, with one space between them.
+pub fn Screen.line(self, row: Size) -> Text { joined(@words(row, 0, @cells[row].size)) }
+
 pub fn Word.number(self) -> Int {
   @text.replace(",", "").to_int() else panic("{@text} isn't a number")
 }

@@ -1,7 +1,7 @@
 // The player decides by this page, so these tests read all of it and compare it with the game.
 import vectors { vec2 }
 import extra/tui { Color }
-import ./household { Fact, form_facts }
+import ./household { Animal, Children, Fact, Home, Query, Trade, form_facts }
 import ./place { Place }
 import ./player { Player }
 import ./screen { Ledger, Picture, Screen, joined }
@@ -16,6 +16,18 @@ test "the page is true on and off the trail, down to the doors, in any window" {
   var player = Player(u32(window.0 + window.1 + 1_000 * right_turns), window)
   player.tours(right_turns, (app, screen) => expect_true_page(app, screen))
   expect player.app.game.visited.size >= 9 and player.app.game.here().level is :street
+}
+
+// Enter is here several times so that games get deep.
+const some_keys = ["\r", "\r", "\r", "\r", "j", "k", "h", "l", "\x7f", "f", "F", "2", "aj\r"]
+
+test "the page is true after any keys" (country: u32, choices: [u8], size: (u8, u8)) {
+  set_time_limit(120s)
+  var player = Player(country, (80 + size.0 % 70, 20 + size.1 % 20))
+  for choice in choices.first_items(20) {
+    screen = player.sees(some_keys[choice % some_keys.size])
+    if player.app.page is :search { expect_true_page(player.app, screen) }
+  }
 }
 
 // These maps had parts in pieces, which left a label adrift, or no room for the parts below.
@@ -41,6 +53,11 @@ test "the longest name and the widest totals fit the smallest ledger" {
 }
 
 fn expect_true_page(app: App, screen: Screen) {
+  expect_true_header(app, screen)
+  expect screen.line(screen.cells.size - 2) == true_status(app)
+  action = if app.game.address.size == 6 { "knock" } else { "zoom" }
+  expect screen.line(screen.cells.size - 1).contains(" Enter {action} ")
+
   ledger = screen.ledger()
   expect_true_ledger(app, ledger)
 
@@ -65,6 +82,41 @@ fn totals_of(place: Place, facts: [Fact]) -> List<Int> {
 }
 
 fn was_visited(app: App, part: Size) -> Bool { app.game.visited.has(app.game.address + [part]) }
+
+fn expect_true_header(app: App, screen: Screen) {
+  spent = app.game.visited.size
+  left = app.game.days_allowed - spent
+  has_gauge = app.game.days_allowed <= screen.cells[0].size - 66
+  gauge = if has_gauge { "{"●".repeat(left)}{"○".repeat(spent)} " } else { "" }
+  days = if left == 1 { "1 day" } else { "{left} days" }
+  expect screen.line(0) == "Find a beekeeper, three children and a houseboat {gauge}{days} left"
+
+  // A long way loses its first names, and only if the window is narrow.
+  way = app.game.trail.map(place => copy place.name).join(" › ")
+  if screen.line(1).strip_prefix("…") is some(rest) {
+    expect way.ends_with(rest) and way.char_count() > screen.cells[1].size - 6
+  } else {
+    expect screen.line(1) == way
+  }
+}
+
+fn true_status(app: App) -> Text {
+  (part, is_free) = (app.game.parts[app.selected], was_visited(app, app.selected))
+  if app.game.address.size == 6 {
+    door = "No. {app.selected + 1}"
+    if not is_free { return "{door}: knocking here with the form takes a day." }
+
+    trade = Trade.all.filter(trade => part.total(Query { trade }) == 1)[0]
+    children = Children.all.filter(children => part.total(Query { children }) == 1)[0]
+    home = Home.all.filter(home => part.total(Query { home }) == 1)[0]
+    animal = Animal.all.filter(animal => part.total(Query { animal }) == 1)[0]
+    return "{door} has {trade.phrase}, {children.phrase}, {home.phrase} and {animal.phrase}."
+  }
+
+  kind = ["province", "county", "district", "parish", "ward", "street"][app.game.address.size]
+  cost = if is_free { "Going in again is free." } else { "Zooming in takes a day." }
+  "{part.name} is a {kind} of {part.total(everyone).with_commas()} households. {cost}"
+}
 
 fn expect_true_ledger(app: App, ledger: Ledger) {
   (parts, facts) = (app.game.parts, facts_of(app))
