@@ -153,3 +153,20 @@ pub fn Picture.labels(self) -> List<Label> {
     Label { name, total }
   })
 }
+
+// The briefing or the report: the census form, and the prose beside it as one line.
+pub data Story { form: List<Text>, prose: Text }
+
+pub fn Screen.story(self) -> Story {
+  rows = List.filled_by(@cells.size - 1, row => @words(row, 0, @cells[row].size))
+  census = rows.flat_map(words => words).first_where(word => word.text == "CENSUS")
+    else panic("there's no form in\n{@text}")
+  var form = List<Text>(), prose = List<Word>()
+  for words in rows {
+    on_form = words.filter(word => word.style.background == census.style.background)
+    if not on_form.is_empty() { form.push(joined(on_form)) }
+    prose.extend(words[on_form.size..])
+  }
+
+  Story { form, prose: joined(prose) }
+}

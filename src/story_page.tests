@@ -1,0 +1,107 @@
+import ./household { Animal, Query, lost_form }
+import ./player { Player, back }
+
+// The clerk needs 7, 11 and 16 days in these, so they allow 11, 12 and 17.
+const countries: List<(u32, Size, Size)> = [(3, 7, 11), (2027, 11, 12), (2325, 16, 17)]
+
+test "the briefing gives the days allowed and the households, and keeps the form's secrets" {
+  (number, _, allowed) = each(countries)
+  var player = Player(number, each((80, 20), (131, 41)))
+  country = copy player.app.game.country()
+  story = player.sees("?").story()
+  households = country.total(everyone).with_commas()
+  expect story.prose.contains("Exactly one of {country.name}'s {households} households matches it.")
+  expect story.prose.contains("You have {allowed} days in all.")
+  expect story.prose.ends_with("the almanac will help you guess.")
+  expect story.form[..5] == form_of(player.app)[..5]
+  expect story.form[5..].join("").chars.all(char => "AnimalAddress ░▒".contains("{char}"))
+
+  // It gives the same days when it's read again later.
+  expect player.types("\r\r").contains(" {allowed - 1} days left")
+  expect player.sees("?").story() == story
+}
+
+// The form as it reads once it's filled in. This finds the address by itself, from the country.
+fn form_of(app: App) -> List<Text> {
+  var place = copy app.game.country(), names = List<Text>()
+  heading = "CENSUS OF {place.name.upper_ascii()}"
+  while place.level is not :door {
+    place = place.parts().filter(part => part.total(lost_form) == 1)[0]
+    names.insert(0, place.name)
+  }
+
+  animal = Animal.all.filter(animal => place.total(Query { animal }) == 1)[0]
+  [
+    heading,
+    "Country no. {app.country_number}",
+    "Trade a beekeeper",
+    "Family three children",
+    "Home a houseboat",
+    "Animal {animal.phrase}",
+    "Address",
+    "{names[0]}, {names[1]}",
+    "{names[2]}, {names[3]}",
+    "{names[4]}, {names[5]}",
+    names[6],
+  ]
+}
+
+// A part on the map that hasn't been tried, and doesn't have the lost household.
+fn wrong_part(game: game.Game) -> Size? {
+  for at in 0..game.parts.size {
+    if at != game.right_part() and not game.has_visited(at) { return at }
+  }
+
+  none
+}
+
+test "a delivery's report has the address, the animal, and the player's days and the clerk's" {
+  (number, clerks, allowed) = each(countries)
+  wasted = each(0, 2, allowed - 7)
+  var player = Player(number, (80, 20))
+  for step in 0..7 {
+    // The wasted days are spread over the seven levels.
+    for _ in 0..(wasted + step) / 7 {
+      part = wrong_part(player.app.game) else panic("there are six")
+      _ = player.types(player.keys_to(part) + if step == 6 { "\r" } else { "\r{back}" })
+    }
+
+    _ = player.goes_right()
+  }
+
+  story = player.sees("").story()
+  expect story.form == form_of(player.app)
+  expect story.prose.starts_with("DELIVERED ")
+  expect story.prose.contains("followed by {story.form[5].trim_prefix("Animal ")}.")
+  expect story.prose.ends_with(
+    "You took {7 + wasted} of your {allowed} days. The office clerk, reading the same totals, needs {clerks} days. Everyone in {player.app.game.country().name} has been counted."
+  )
+}
+
+test "a closed count's report has the address, how far the player got, and the clerk's days" {
+  (number, clerks, _) = each(countries)
+  depth = each(0..=6)
+  var player = Player(number, (80, 20))
+  for _ in 0..depth { _ = player.goes_right() }
+  reached = copy player.app.game.here()
+
+  // The days run out somewhere else, so the report has to look back for the furthest place.
+  while player.app.page is :search {
+    wrong = wrong_part(player.app.game)
+    _ = player.types(if wrong is some(part) { player.keys_to(part) + "\r" } else { back })
+  }
+
+  story = player.sees("").story()
+  kinds = ["province", "county", "district", "parish", "ward", "street"]
+  how_far = if depth == 0 {
+    "You never tried the right province, {story.form[10]}."
+  } else {
+    "You got as far as the right {kinds[depth - 1]}, {reached.name}."
+  }
+
+  expect story.form == form_of(player.app)
+  expect story.prose.starts_with("THE COUNT HAS CLOSED ")
+  expect story.prose.ends_with(
+    "{how_far} The office clerk, reading the same totals, needs {clerks} days."
+  )
+}
