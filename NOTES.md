@@ -4,6 +4,7 @@
 - Is the form the same in every game? Taken as yes: it always lists a beekeeper, three children and a houseboat. The country, and so the address, is what changes.
 - Are the days "enough" for someone who knows the address, or for someone who has to search? Taken as both. See the last two rules below.
 - What can the player know about which traits go together? The spec doesn't say, so the form has a fourth line, the household's animal, which is smudged. An almanac of national figures lets the player work it out.
+- Are there "none to spare" by what the player knows, or by the true address? Taken as by what the player knows, since otherwise the color of the days would tell a true lead from a false one.
 
 ## Rules that must always hold
 1. The counts in smaller places add up exactly to the place that contains them, for every fact, right down to front doors.
@@ -15,7 +16,8 @@
 
 ## Other rules
 - A game has 11 days, or one more than the clerk needs if that's longer. The clerk always tries the untried part that would have the most matches if its traits were mixed at random.
-- The count closes as soon as the last day is spent, unless it was spent on the right door. The days turn red when there are none to spare.
+- The count closes as soon as the last day is spent, unless it was spent on the right door.
+- The days turn red when there are none to spare, even if the nearest lead is the right one. A lead is an untried place or door that I've seen with all three facts, and the way back to it is free. So the color doesn't depend on where I stand, and doesn't give the address away.
 - A wrong door says who lives there. Knocking on it again is free.
 - The tint shows each part's total against the largest on the map, and not its share of households. A total of 0 is gray. The parts of a place have about equal numbers of households.
 - The map and the ledger only give totals of single facts. The almanac only has national figures, and is free to read.

@@ -1,6 +1,6 @@
 // One search: where the player is, what they've paid to see, and how it ends.
 import ./census { tally }
-import ./household { Query, lost_form }
+import ./household { Query, form_facts, lost_form }
 import ./place { Place, level_below }
 
 part game_proofs
@@ -18,6 +18,8 @@ pub type Game {
   pub readonly parts: List<Place>,
   // The places that were zoomed into and the doors that were knocked on. Each took a day.
   pub readonly visited: List<Address> = [],
+  // The places and doors that have been on the map with all of the form's facts, and not visited.
+  leads: List<Address>,
   pub readonly days_allowed: Size,
   pub readonly is_delivered: Bool = false,
 }
@@ -46,7 +48,17 @@ pub fn Game.new(take country: Place, days_allowed: Size) -> Game {
   claim result.trail == [country] and result.days_allowed == days_allowed
   claim result.visited.is_empty() and not result.is_delivered
 
-  Game { parts: country.parts(), trail: [country], days_allowed }
+  parts = country.parts()
+  Game { leads: leads_among(parts, []), parts, trail: [country], days_allowed }
+}
+
+fn leads_among(parts: [Place], address: Address) -> List<Address> {
+  var leads = List<Address>()
+  for at, part in parts {
+    if form_facts.all(fact => part.total(fact.query()) > 0) { leads.push(address + [at]) }
+  }
+
+  leads
 }
 
 pub fn Game.country(self) -> read Place { @trail[0] }
@@ -54,6 +66,12 @@ pub fn Game.country(self) -> read Place { @trail[0] }
 pub fn Game.here(self) -> read Place { @trail[@address.size] }
 
 pub fn Game.days_left(self) -> Size { @days_allowed - @visited.size }
+
+// Whether a day would be left over if the nearest lead were the right one. The way back to a lead
+// is free. This only goes by totals that have been shown, so it gives nothing away.
+pub fn Game.has_days_to_spare(self) -> Bool {
+  @leads.any(lead => @days_left() > fewest_days + 1 - lead.size)
+}
 
 pub fn Game.outcome(self) -> Outcome {
   if @is_delivered { :delivered } else if @days_left() == 0 { :count_closed } else { :searching }
@@ -90,7 +108,13 @@ pub fn Game.visit(edit self, part: Size) {
   }
 
   if @outcome() is not :searching { return }
-  if not @has_visited(part) { @visited.push(@address + [part]) }
+  is_new = not @has_visited(part)
+  if is_new {
+    next = @address + [part]
+    @leads.retain(lead => lead != next)
+    @visited.push(next)
+  }
+
   chosen = @parts[part]
   if chosen.level is :door {
     @is_delivered = chosen.total(lost_form) > 0
@@ -98,6 +122,7 @@ pub fn Game.visit(edit self, part: Size) {
     @address.push(part)
     @parts = chosen.parts()
     @trail.push(chosen)
+    if is_new { @leads.append(leads_among(@parts, @address)) }
   }
 }
 

@@ -1,7 +1,6 @@
 // The page where the search happens: the form, the days, the way here, the map and the ledger.
 import extra/tui { Frame, Run }
 import ./app { App }
-import ./game { fewest_days }
 import ./household { everyone }
 import ./ledger
 import ./map
@@ -67,9 +66,7 @@ fn draw_form(edit frame: Frame) {
 
 fn draw_days(edit frame: Frame, app: App) {
   left = app.game.days_left()
-
-  // The days are red once there are none to spare, even if this is the right place.
-  color = if left <= fewest_days - app.game.address.size { alarm } else { paper }
+  color = if app.game.has_days_to_spare() { paper } else { alarm }
   count = "{left.with_noun("day", "days")} left"
   gauge = "●".repeat(left) + "○".repeat(app.game.visited.size)
   has_room = gauge.char_count() <= frame.columns - 66

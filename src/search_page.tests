@@ -1,9 +1,11 @@
 // The player decides by this page, so these tests read all of it and compare it with the game.
+import random
 import vectors { vec2 }
 import extra/tui { Color }
+import ./game { Game }
 import ./household { Animal, Children, Fact, Home, Query, Trade, form_facts }
 import ./place { Place }
-import ./player { Player }
+import ./player { Player, back }
 import ./screen { Ledger, Picture, Screen, joined }
 
 // The smallest, the usual, the first with bars, one between the ledger's limits, and a large one.
@@ -237,5 +239,84 @@ fn expect_true_street(app: App, screen: Screen, picture: Picture) {
     expect screen.cells[house.row - 1][house.start].style.color == roof.color()
     expect house.text.ends_with("✓") == was_visited(app, door)
     expect house.style.underline == (door == app.selected)
+  }
+}
+
+fn days_are_red(screen: Screen) -> Bool {
+  color = screen.words(0, 0, screen.cells[0].size).last()?.style.color
+  expect color == alarm.color() or color == paper.color()
+  color == alarm.color()
+}
+
+test "going back doesn't turn the days red, since the way down again is free" {
+  var player = Player(2027)
+  for row in [4, 5, 5, 5, 2, 2] { _ = player.types(player.keys_to(row - 1) + "\r") }
+  screen = player.sees(back.repeat(5))
+  expect screen.text.contains(" 6 days left") and not days_are_red(screen)
+}
+
+test "on the right street, only the last day is red" {
+  var player = Player(2027)
+  for _ in 0..6 { _ = player.goes_right() }
+  for door in 0..5 {
+    expect not days_are_red(player.sees(""))
+    _ = player.types(player.keys_to(door) + "\r")
+  }
+
+  screen = player.sees(back.repeat(each(0, 6)))
+  expect screen.text.contains(" 1 day left") and days_are_red(screen)
+}
+
+test "days spent in places that are ruled out leave none to spare, however deep they went" {
+  var player = Player(2027)
+
+  // The first province has no houseboats.
+  for _ in 0..4 { expect not days_are_red(player.sees("\r")) }
+  screen = player.sees("\r" + back.repeat(each(0, 5)))
+  expect screen.text.contains(" 7 days left") and days_are_red(screen)
+}
+
+// The days that it takes to deliver the form from here, for someone who knows the address.
+fn days_to_go_straight(take game: Game) -> Int {
+  spent = game.visited.size
+  while not game.address.is_empty() { game.zoom_out() }
+  for _ in 0..7 {
+    if game.right_part() is some(part) { game.visit(part) }
+  }
+
+  // It's more than there are, if the count closed first.
+  game.visited.size - spent + if game.is_delivered { 0 } else { 1 }
+}
+
+// So the color can't give away whether a lead is the right one.
+test "the days are red just when the leads on the screens so far leave none to spare" {
+  set_time_limit(120s)
+  country = each(0..12)
+  var player = Player(u32(country), (80, 70)), rng = random.new(country)
+  var screen = player.sees(""), way = List<Text>(), leads = Set<List<Text>>()
+  while player.app.page is :search {
+    // A lead has no 0 and no tick, and goes by the names on the way to it.
+    entries = screen.ledger().entries
+    for entry in entries {
+      if not entry.is_ticked and not entry.totals[..3].has(0) { leads.add(way + [entry.name]) }
+    }
+
+    left = player.app.game.days_left()
+    expect days_are_red(screen) == leads.all(lead => left <= 8 - lead.size)
+
+    // The red is never a false alarm.
+    if days_are_red(screen) { expect days_to_go_straight(player.app.game) >= left }
+
+    if rng.chance(0.3) {
+      _ = way.pop()
+      screen = player.sees(back)
+    } else {
+      part = (if rng.chance(0.6) { player.app.game.right_part() } else { none })
+        else rng.below(entries.size)
+      next = way + [player.app.game.parts[part].name]
+      _ = leads.swap_remove(next)
+      if next.size < 7 { way = next }
+      screen = player.sees(player.keys_to(part) + "\r")
+    }
   }
 }
