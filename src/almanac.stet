@@ -14,9 +14,18 @@ pub fn lift_in_tenths(census: Census, fact: Fact, given: Fact) -> Int {
   (10 * with_both * census.total(everyone) + by_chance / 2) / by_chance
 }
 
-// The animals that are commoner than usual with every one of the form's facts.
-pub fn likely_animals(census: Census) -> List<Animal> {
-  Animal.all.filter(animal => {
-    form_facts.all(given => lift_in_tenths(census, :animal(animal), given) > 10)
+// An animal's lift with each of the form's facts.
+pub data Entry { animal: Animal, lifts: List<Int> }
+
+// All that the almanac says.
+pub fn entries(census: Census) -> List<Entry> {
+  Animal.all.map(animal => Entry {
+    animal,
+    lifts: form_facts.map(given => lift_in_tenths(census, :animal(animal), given)),
   })
+}
+
+// The animals that are commoner than usual with every one of the form's facts.
+pub fn likely_animals(almanac: [Entry]) -> List<Animal> {
+  almanac.filter(entry => entry.lifts.all(tenths => tenths > 10)).map(entry => entry.animal)
 }

@@ -26,18 +26,20 @@ pub fn draw(app: App, selected: Animal, columns: Size, rows: Size) -> Frame {
     sheet.put(left_of(column), heading_row, "with {given.title()}", ink(hue(column), bold: true))
   }
 
-  for animal in Animal.all { draw_animal(edit sheet, app, animal, animal == selected) }
+  for entry in almanac.entries(app.game.country().census) {
+    draw_entry(edit sheet, entry, entry.animal == selected)
+  }
+
   keys = [("↑↓", "animal"), ("Enter", "tint the map by it"), ("Esc", "back"), ("q", "quit")]
   paint.page_with(sheet, columns, rows, keys)
 }
 
 fn left_of(column: Int) -> Int { 13 + 21 * column }
 
-fn draw_animal(edit sheet: Frame, app: App, animal: Animal, is_selected: Bool) {
-  row = heading_row + 2 + 2 * Int(animal)
-  sheet.put(0, row, " {animal.title} ", Style { ..ink(paper), reverse: is_selected })
-  for column, given in form_facts {
-    tenths = almanac.lift_in_tenths(app.game.country().census, :animal(animal), given)
+fn draw_entry(edit sheet: Frame, entry: almanac.Entry, is_selected: Bool) {
+  row = heading_row + 2 + 2 * Int(entry.animal)
+  sheet.put(0, row, " {entry.animal.title} ", Style { ..ink(paper), reverse: is_selected })
+  for column, tenths in entry.lifts {
     color = if tenths > 10 { hue(column) } else { night.toward(gray, 75) }
     figure = run("×{tenths / 10}.{tenths % 10} ", color, bold: tenths > 10)
     sheet.put_row(left_of(column), row, [figure, run("━".repeat(tenths / 2), color)])

@@ -1,6 +1,6 @@
 // The state of the interface, and what the player can do to it. It knows nothing about drawing.
 import ./chart { Chart }
-import ./clerk
+import ./deadline
 import ./game { Game, fewest_days, is_playable }
 import ./household { Animal, Fact, all_facts, form_facts }
 import ./place { Place }
@@ -36,8 +36,8 @@ pub fn App.new(country_number: u32) -> App {
   claim result.game.visited.is_empty() and result.game.days_allowed > result.clerks_days
 
   country = place.country(country_number)
-  clerks_days = clerk.days_needed(country)
-  game = Game(country, clerk.days_to_allow(clerks_days))
+  clerks_days = deadline.clerks_days(country)
+  game = Game(country, deadline.days_to_allow(clerks_days))
   App { country_number, chart: chart_of(game), game, clerks_days }
 }
 

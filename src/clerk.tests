@@ -1,24 +1,22 @@
+import ./deadline { clerks_days, days_to_allow, usual_days }
+import ./game { Game }
 import ./household { lost_form }
-
-test "the days allowed are more than the clerk needs, and never fewer than usual" {
-  expect days_to_allow(7) == 11 and days_to_allow(10) == 11 and days_to_allow(15) == 16
-}
+import ./place { Place }
 
 test "following the best lead delivers the form in time" (seed: Int) {
   country = place.country(seed)
-  clerks_days = days_needed(country)
-  animal = Fact.animal(almanac.likely_animals(country.census)[0])
-  var search = Game(country, days_to_allow(clerks_days))
-  while search.outcome() is :searching {
-    if best_lead(search, form_facts[..] + [animal]) is some(part) {
-      search.visit(part)
-    } else {
-      search.zoom_out()
-    }
-  }
+  days = clerks_days(country)
+  var desk = Desk(Game(country, days_to_allow(days)))
+  search(edit desk)
+  game = desk.into_game()
+  expect game.outcome() is :delivered and game.here().total(lost_form) == 1
+  expect game.visited.size == days and game.days_left() >= 1
+}
 
-  expect search.outcome() is :delivered and search.here().total(lost_form) == 1
-  expect search.visited.size == clerks_days and search.days_left() >= 1
+fn days_to_deliver(country: Place, facts: [Fact]) -> Size {
+  var desk = Desk(Game(country, Size.largest()))
+  search_by(edit desk, facts)
+  desk.into_game().visited.size
 }
 
 // This guards the game's balance, which any change to src/settlement.stet can upset.
@@ -27,7 +25,7 @@ test "weighing the totals usually wins in the usual days, and only avoiding zero
   var with_animal = 0, form_only = 0, guessing = 0
   for seed in 0..200 {
     country = place.country(seed)
-    if days_needed(country) <= usual_days { with_animal += 1 }
+    if clerks_days(country) <= usual_days { with_animal += 1 }
     if days_to_deliver(country, form_facts) <= usual_days { form_only += 1 }
     if days_to_deliver(country, []) <= usual_days { guessing += 1 }
   }

@@ -24,7 +24,8 @@ test "the almanac points to one animal, which is the lost household's" {
   var seen = Set<Animal>()
   for seed in 0..500 {
     census = invented(seed)
-    [animal] = almanac.likely_animals(census) else panic("seed {seed} has no single answer")
+    [animal] =
+      almanac.likely_animals(almanac.entries(census)) else panic("seed {seed} has no single answer")
     expect census.total(Query { ..lost_form, animal }) == 1
     seen.add(animal)
   }

@@ -1,0 +1,23 @@
+// Sets a country's days. The clerk tries it first, so that nobody is given fewer days than
+// reasoning needs.
+import ./clerk
+import ./desk { Desk }
+import ./game { Game }
+import ./place { Place }
+
+pub const usual_days = 11
+
+// A clerk that ran out of days couldn't say how many more were needed.
+const no_deadline = Size.largest()
+
+// The game as the clerk leaves it.
+pub fn clerks_game(country: Place) -> Game {
+  var desk = Desk(Game(country, no_deadline))
+  clerk.search(edit desk)
+  desk.into_game()
+}
+
+pub fn clerks_days(country: Place) -> Size { clerks_game(country).visited.size }
+
+// Returns the usual days, or one more than the clerk needs if the totals are that misleading.
+pub fn days_to_allow(days_needed: Size) -> Size { max(usual_days, days_needed + 1) }
