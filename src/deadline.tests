@@ -1,3 +1,89 @@
+import ./player { Player, back, down }
+import ./screen { Entry }
+
 test "the days allowed are more than the clerk needs, and never fewer than usual" {
   expect days_to_allow(7) == 11 and days_to_allow(10) == 11 and days_to_allow(15) == 16
+}
+
+// The rest of this file is a player who can only read the screen, and calls nothing of the game's.
+// It follows the clerk's rule as NOTES.md gives it.
+
+// Opens the almanac, and tints the map by the animal whose three figures are all above 1. Returns
+// that animal's row.
+fn reads_almanac(edit player: Player) -> Size {
+  rows = player.types("a").lines().filter(line => line.count("×") == 3)
+  at = rows.find_where(row => {
+    row.split_text("×")
+      .list()[1..]
+      .all(figure => figure[..3].to_float() is some(lift) and lift > 1.0)
+  }) else panic("no animal goes with all three")
+
+  _ = player.types(down.repeat(at) + "\r")
+  at
+}
+
+// Types these keys, and reads every row of the ledger, scrolling down and around if it has to.
+fn reads_ledger(edit player: Player, keys: Str) -> List<Entry> {
+  var ledger = player.sees(keys).ledger(), entries = Map<Text, Entry>()
+  count = ledger.headings.cut(' ').0.to_int() else panic("it starts with the number of rows")
+  loop {
+    for entry in ledger.entries { entries[entry.name] = entry }
+    if entries.size == count { return entries.values() }
+    ledger = player.sees(down.repeat(7)).ledger()
+  }
+}
+
+// Plays until the game is over, and returns the report.
+fn plays_by_the_screen(edit player: Player) -> Text {
+  // The households are this many facts before the animal, in the last column.
+  steps = reads_almanac(edit player) + 1
+  var screen = player.types("")
+  while screen.contains(" left") {
+    homes = Map.of(reads_ledger(edit player, "F".repeat(steps)), row => (row.name, row.totals[3]))
+    leads = reads_ledger(edit player, "f".repeat(steps))
+      .filter(row => not row.is_ticked and not row.totals[..3].has(0))
+    best = leads.max_by(row => {
+      households = F64(homes[row.name])
+      var matches = households
+      for total in row.totals { matches *= F64(total) / households }
+      matches
+    })
+
+    screen = player.types("")
+    if best is some(row) {
+      // The status line begins with the name of the selected place or door.
+      while not [" {row.name} is ", " {row.name}: "].any(start => screen.contains("\n{start}")) {
+        screen = player.types(down)
+      }
+
+      screen = player.types("\r")
+    } else {
+      screen = player.types(back)
+    }
+  }
+
+  player.sees("").story().prose
+}
+
+// Returns the days that the player took, which have to be the clerk's, with one or more to spare.
+fn days_by_the_screen(country: u32) -> Int {
+  var player = Player(country)
+  report = plays_by_the_screen(edit player)
+  [taken, allowed, clerks] =
+    report.words().filter_map(word => word.to_int()) else panic("it lost: {report}")
+  expect report.starts_with("DELIVERED") and taken == clerks and allowed == max(11, taken + 1)
+  taken
+}
+
+test "someone who only reads the screen delivers the form in just the clerk's days" {
+  set_time_limit(120s)
+  expect days_by_the_screen(u32(each(100..125))) >= 7
+}
+
+// Country 26136 is the hardest of the first 32,000.
+test "that's so in the hardest countries too" {
+  set_time_limit(120s)
+  countries: List<(u32, Int)> = [(2027, 11), (2325, 16), (3415, 18), (23702, 19), (26136, 23)]
+  (country, days) = each(countries)
+  expect days_by_the_screen(country) == days
 }

@@ -180,54 +180,3 @@ test "any keys in any window spend a day at most" (number: u32, choices: [u8], s
     }
   }
 }
-
-// The rest of this file is a player who can only read the screen, and calls nothing of the game's.
-
-// Opens the almanac, and picks the animal whose three figures are all above 1.
-fn Player.reads_almanac(edit self) {
-  rows = @types("a").lines().filter(line => line.count("×") == 3)
-  at = rows.find_where(row => {
-    row.split_text("×")
-      .list()[1..]
-      .all(figure => figure[..3].to_float() is some(lift) and lift > 1.0)
-  }) else panic("no animal goes with all three")
-
-  _ = @types(down.repeat(at) + "\r")
-}
-
-// How promising the selected place is, or 0 if it's ruled out or has been tried.
-fn promise_on(screen: Str) -> F64 {
-  lines = screen.lines()
-  status = lines[lines.size - 2].trim()
-  if not status.contains("takes a day") { return 0.0 }
-  (name, rest) = status.cut_text(if status.starts_with("No. ") { ":" } else { " is a " })
-  totals = totals_on(screen, name)
-  if totals[..3].has(0) { return 0.0 }
-
-  words =
-    (rest else panic("it has no name")).replace(",", "").words().list().map(word => word.to_float())
-  households = words.filter_map(number => number).first() else 1.0
-  var promise = households
-  for total in totals { promise *= F64(total) / households }
-  promise + 1.0e-30  // A place that has none of the animal is a last resort.
-}
-
-test "someone who only reads the screen delivers the form in time" {
-  set_time_limit(120s)
-  var player = Player(u32(each(100..125)))
-  player.reads_almanac()
-  var screen = player.types("")
-  while screen.contains(" left") {
-    // This looks at every row, since no street has 60 doors.
-    count = if screen.contains(" doors ") { 60 } else { 7 }
-    promises = List.filled_by(count, _ => promise_on(player.types(down)))
-    best = promises.find_max_by(promise => promise) else panic("the list isn't empty")
-    if promises[best] == 0.0 {
-      screen = player.types(back)
-    } else {
-      screen = player.types(up.repeat(count - 1 - best) + "\r")
-    }
-  }
-
-  expect screen.contains("DELIVERED")
-}
