@@ -34,6 +34,7 @@ pub type App {
 
 pub fn App.new(country_number: u32) -> App {
   claim result.game.visited.is_empty() and result.game.days_allowed > result.clerks_days
+  claim result.page is :briefing and not result.game.is_delivered
 
   country = place.country(country_number)
   clerks_days = deadline.clerks_days(country)

@@ -26,6 +26,15 @@ pub type Game {
   claim @trail.size == @address.size + 1
   claim @visited.size <= @days_allowed
 
+  // Nothing is paid for twice, and nothing is reached without paying for each place on the way.
+  claim every i in 0..@visited.size {
+    every j in 0..i { @visited[i] != @visited[j] }
+  }
+  claim every depth in 1..=@address.size { @visited.has(@address[..depth]) }
+  claim every paid in @visited {
+    paid.size == 1 or (paid.size > 1 and @visited.has(paid[..paid.size - 1]))
+  }
+
   // What's on the map follows from the country and the address, and from nothing else.
   claim every depth in 0..@address.size {
     @trail[depth].parts().get(@address[depth]) == @trail[depth + 1]

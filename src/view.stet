@@ -3,6 +3,7 @@ import extra/term_ui as ui
 import extra/tui { Frame, Key }
 import ./almanac_page
 import ./app { App }
+import ./game { matches_in }
 import ./household { Animal }
 import ./search_page
 import ./story_page
@@ -12,6 +13,12 @@ const min_rows = 20
 
 // This runs again after every key, so the state only changes inside the handler.
 pub fn show(edit app: App) {
+  // Only a key that reaches `press` changes anything.
+  claim if press never called { identical(app, old app) }
+
+  // Nothing else can spend a day. The report replays the country, in a game of its own.
+  claim never uses game.Game.visit except [press, game.go_straight]
+
   if ui.is_pressed(:char('q')) { ui.quit() }
   ui.with_size((columns, rows) => {
     // Keys are ignored while the page can't be seen, so that no day is spent blind.
@@ -41,6 +48,53 @@ fn page(app: App, columns: Size, rows: Size) -> Frame {
 }
 
 fn press(edit app: App, key: Key) {
+  spec before = old app.game
+  spec is_visit = old app.page is :search and key is :enter and old app.selected < before.parts.size
+  spec is_back = old app.page is :search and key is :escape | :backspace
+  spec is_new_game = old app.page is :report and key is :char('n')
+  spec is_searching = not before.is_delivered and before.visited.size < before.days_allowed
+
+  // The almanac, the briefing, the tints and every other key leave the search as it was.
+  claim if not is_visit and not is_back and not is_new_game { app.game == before }
+
+  // No key changes the country or the days allowed, until the next game.
+  claim if not is_new_game {
+    app.game.trail[0] == before.trail[0] and app.game.days_allowed == before.days_allowed
+  }
+
+  // Going back is free, and goes up one level.
+  claim if is_back {
+    app.game.visited == before.visited and app.game.is_delivered == before.is_delivered
+  }
+
+  claim if is_back and is_searching and not before.address.is_empty() {
+    app.game.address == before.address[..before.address.size - 1]
+  }
+
+  // Enter takes a day for the selected place or door, unless that has been paid for already. It
+  // wins at the door that matches the form, and nowhere else.
+  spec there = before.address + [old app.selected]
+  claim if is_visit and is_searching {
+    app.game.visited
+      == if before.visited.has(there) { before.visited } else { before.visited + [there] }
+  }
+
+  claim if is_visit and is_searching {
+    target = before.parts[old app.selected]
+    app.game.is_delivered == (target.level is :door and matches_in(target) > 0)
+      and app.game.address == if target.level is :door { before.address } else { there }
+  }
+
+  claim if not is_searching and not is_new_game { app.game == before }
+
+  // The report appears as soon as the search is over, and never sooner, since it has the address.
+  claim if (old app.page is :report) == not is_searching {
+    (app.page is :report)
+      == (app.game.is_delivered or app.game.visited.size == app.game.days_allowed)
+  }
+
+  claim if is_new_game { app.game.visited.is_empty() and app.page is :briefing }
+
   match app.page {
     :briefing => press_in_briefing(edit app, usual_key(key))
     :report => if key is :char('n') { app.next_country() }
