@@ -36,6 +36,11 @@ pub fn App.new(country_number: u32) -> App {
   claim result.game.visited.is_empty() and result.game.days_allowed > result.clerks_days
   claim result.page is :briefing and not result.game.is_delivered
 
+  // The clerk has delivered the form in this very country, and the days follow from that search.
+  spec trial = deadline.clerks_game(result.game.trail[0])
+  claim trial.is_delivered and result.clerks_days == trial.visited.size
+  claim result.game.days_allowed == max(11, trial.visited.size + 1)
+
   country = place.country(country_number)
   clerks_days = deadline.clerks_days(country)
   game = Game(country, deadline.days_to_allow(clerks_days))

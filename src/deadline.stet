@@ -2,7 +2,7 @@
 // reasoning needs.
 import ./clerk
 import ./desk { Desk }
-import ./game { Game }
+import ./game { Game, is_playable }
 import ./place { Place }
 
 pub const usual_days = 11
@@ -12,6 +12,10 @@ const no_deadline = Size.largest()
 
 // The game as the clerk leaves it.
 pub fn clerks_game(country: Place) -> Game {
+  claim terminates
+  claim result.trail[0] == country
+  claim if is_playable(country) { result.is_delivered }
+
   var desk = Desk(Game(country, no_deadline))
   clerk.search(edit desk)
   desk.into_game()

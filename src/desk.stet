@@ -8,6 +8,9 @@ import ./household { Fact }
 
 pub unique type Desk { game: Game }
 
+// Only claims can call this.
+pub spec fn game_at(desk: Desk) -> Game { desk.game }
+
 // package.stet says who may call these two, so that the clerk can't.
 pub fn Desk.new(take game: Game) -> Desk { Desk { game } }
 

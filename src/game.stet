@@ -142,6 +142,7 @@ pub fn Game.zoom_out(edit self) {
   claim @is_delivered == old @is_delivered and @trail[0] == old @trail[0]
   claim if not @is_delivered and @visited.size < @days_allowed and not (old @address).is_empty() {
     @address == (old @address)[..old @address.size - 1]
+      and @trail == (old @trail)[..old @address.size]
   }
 
   if @outcome() is not :searching or @address.is_empty() { return }
