@@ -1,8 +1,9 @@
 // The state of the interface, and what the player can do to it. It knows nothing about drawing.
+import ./census { tally }
 import ./chart { Chart }
 import ./deadline
 import ./game { Game, fewest_days, is_playable }
-import ./household { Animal, Fact, all_facts, form_facts }
+import ./household { Animal, Fact, all_facts, form_facts, moored_beekeepers }
 import ./place { Place }
 
 // The ledger has a column for each of the form's facts, and a spare one for any other.
@@ -31,6 +32,7 @@ pub type App {
 }
   // Every game that's played meets the conditions under which `game.go_straight` wins.
   claim is_playable(@game.trail[0]) and @game.days_allowed >= fewest_days
+  claim tally(@game.trail[0].census.groups, moored_beekeepers) == 3
 
 pub fn App.new(country_number: u32) -> App {
   claim result.game.visited.is_empty() and result.game.days_allowed > result.clerks_days

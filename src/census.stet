@@ -25,6 +25,23 @@ pub spec fn adds_up(parts: [Census], whole: Census) -> Bool {
   }
 }
 
+// The weights send all of the households that match to one part.
+pub spec fn sends_all(
+  groups: [Group],
+  weights: [List<Size>],
+  query: Query,
+  chosen: Int,
+  part_count: Int,
+) -> Bool {
+  weights.size == groups.size and 0 <= chosen < part_count and every row, group in groups {
+    if query.matches(group.household) {
+      weights[row].size == part_count and every column, weight in weights[row] {
+        weight == if column == chosen { 1 } else { 0 }
+      }
+    }
+  }
+}
+
 pub fn Census.total(self, query: Query) -> Size {
   claim result == tally(@groups, query)
 
@@ -47,12 +64,54 @@ pub fn Census.share_out(
   require part_count >= 1
   claim result.size == part_count
   claim adds_up(result, self)
+  claim every query: Query {
+    every chosen in 0..part_count {
+      if sends_all(@groups, weights, query, chosen, part_count) {
+        every at, part in result { at == chosen or tally(part.groups, query) == 0 }
+      }
+    }
+  }
 
   var parts = List<Census>(), rest = copy self
   for column in 0..part_count - 1 {
+    invariant rest.groups.size == @groups.size and parts.size == column
+    invariant every row, group in rest.groups { group.household == @groups[row].household }
+    invariant every query: Query {
+      every chosen in 0..part_count {
+        if sends_all(@groups, weights, query, chosen, part_count) {
+          (every at, part in parts { at == chosen or tally(part.groups, query) == 0 })
+            and (column <= chosen or tally(rest.groups, query) == 0)
+        }
+      }
+    }
+
     counts = List.filled_by(rest.groups.size, row => {
       portion(rest.groups[row].count, weights[row][column], weights[row][column..].sum(), edit rng)
     })
+
+    prove every query: Query {
+      if sends_all(@groups, weights, query, column, part_count) {
+        every row, group in rest.groups {
+          if query.matches(group.household) { counts[row] == group.count }
+        }
+      }
+    } by {
+      prove every row, group in rest.groups {
+        if query.matches(group.household) { weights[row][column..].sum() == 1 }
+      } by {
+        only_the_first(weights[row][column..])
+      }
+    }
+
+    prove every query: Query {
+      every chosen in 0..part_count {
+        if chosen != column and sends_all(@groups, weights, query, chosen, part_count) {
+          every row, group in rest.groups {
+            if query.matches(group.household) { counts[row] == 0 }
+          }
+        }
+      }
+    }
 
     (part, left) = rest.carve(counts)
     parts.push(part)
@@ -63,9 +122,20 @@ pub fn Census.share_out(
   parts
 }
 
+proof fn only_the_first(weights: [Size]) {
+  require weights.size > 0,
+    every at, weight in weights {
+      weight == if at == 0 { 1 } else { 0 }
+    }
+
+  claim weights.sum() == 1
+}
+
 // Returns `count * weight / whole`. It's rounded up or down at random, so that a lone household
 // goes to each part as often as that part's weight says.
 fn portion(count: Size, weight: Size, whole: Size, edit rng: Rng) -> Size {
+  claim if weight == 0 { result == 0 } else if weight == whole { result == count }
+
   if weight == 0 { 0 } else { (count * weight + rng.below(whole)) / whole }
 }
 
@@ -73,6 +143,28 @@ fn portion(count: Size, weight: Size, whole: Size, edit rng: Rng) -> Size {
 fn Census.carve(self, counts: [Size]) -> (Census, Census) {
   claim every query: Query {
     tally(result.0.groups, query) + tally(result.1.groups, query) == tally(@groups, query)
+  }
+
+  claim result.1.groups.size == @groups.size
+  claim every at, group in @groups {
+    result.1.groups[at].household == group.household
+      and result.1.groups[at].count == group.count - counts[at]
+  }
+
+  claim every query: Query {
+    if every at, group in @groups {
+      if query.matches(group.household) { counts[at] == 0 }
+    } {
+      tally(result.0.groups, query) == 0
+    }
+  }
+
+  claim every query: Query {
+    if every at, group in @groups {
+      if query.matches(group.household) { counts[at] == group.count }
+    } {
+      tally(result.1.groups, query) == 0
+    }
   }
 
   var taken = List<Group>(), left = List<Group>()

@@ -1,6 +1,6 @@
 // One search: where the player is, what they've paid to see, and how it ends.
 import ./census { tally }
-import ./household { Query, form_facts, lost_form }
+import ./household { Query, form_facts, lost_form, moored_beekeepers }
 import ./place { Place, level_below }
 
 part game_proofs

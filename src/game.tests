@@ -63,3 +63,11 @@ test "a place is the same whatever was explored before it" (seed: Int, steps: [S
   for part in wanderer.address { direct.visit(part) }
   expect direct.trail == wanderer.trail and direct.parts == wanderer.parts
 }
+
+test "the two other beekeepers on houseboats live on the lost household's street" (seed: Int) {
+  game = on_the_street(seed, 7)
+  moored = Query { trade: :beekeeper, home: :houseboat }
+  doors = game.parts.filter(door => door.total(moored) == 1)
+  expect doors.size == 3 and game.country().total(moored) == 3
+  expect Set.of(doors.map(door => door.census.groups[0].household.children)).size == 3
+}

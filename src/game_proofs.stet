@@ -21,6 +21,19 @@ pub proof fn only_one_door_matches(a: Game, a_door: Size, b: Game, b_door: Size)
   same_turns(a, b, 6)
 }
 
+// The lost household's street, like each place above it, has all of the country's beekeepers on
+// houseboats.
+pub proof fn neighbors_are_together(game: Game, depth: Int) {
+  require 0 <= depth <= game.address.size, matches_in(game.trail[game.address.size]) > 0
+  claim tally(game.trail[depth].census.groups, moored_beekeepers)
+    == tally(game.trail[0].census.groups, moored_beekeepers)
+
+  if depth > 0 {
+    neighbors_are_together(game, depth - 1)
+    matches_above(game, depth)
+  }
+}
+
 proof fn at_a_street(game: Game, door: Size) {
   require game.trail[0].level is :country
   require door < game.parts.size, game.parts[door].level is :door, matches_in(game.parts[door]) > 0

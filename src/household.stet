@@ -54,6 +54,9 @@ pub const everyone = Query {}
 // All that can be read on the lost form.
 pub const lost_form = Query { trade: :beekeeper, children: :three, home: :houseboat }
 
+// The lost household and its neighbors.
+pub const moored_beekeepers = Query { trade: :beekeeper, home: :houseboat }
+
 pub fn Query.matches(self, household: Household) -> Bool {
   (@trade is none or @trade == household.trade)
     and (@children is none or @children == household.children)
@@ -66,6 +69,8 @@ pub proof fn the_form_is_as_specified(household: Household) {
     == (household.trade is :beekeeper
       and household.children is :three
       and household.home is :houseboat)
+  claim moored_beekeepers.matches(household)
+    == (household.trade is :beekeeper and household.home is :houseboat)
   claim everyone.matches(household)
 }
 

@@ -5,8 +5,10 @@
 // its own facts. That goes for the lost household too, so it's likeliest to be where all of its
 // traits are common.
 import random { Rng }
-import ./census { Census }
-import ./household { Animal, Children, Home, Household, Query, Trade, everyone, lost_form }
+import ./census { Census, sends_all, tally }
+import ./household {
+  Animal, Children, Home, Household, Query, Trade, everyone, lost_form, moored_beekeepers,
+}
 import ./nation { is_moored_beekeeper }
 
 pub const part_count = 7
@@ -29,8 +31,20 @@ data Character {
   animals: List<F64>,
 }
 
+pub spec fn keeps_neighbors_together(census: Census, rows: [List<Size>]) -> Bool {
+  if tally(census.groups, lost_form) > 0 {
+    any chosen in 0..part_count {
+      sends_all(census.groups, rows, moored_beekeepers, chosen, part_count)
+    }
+  } else {
+    true
+  }
+}
+
 // Returns a row for each of the census's groups, with a weight for each part.
 pub fn weights(census: Census, edit rng: Rng) -> List<List<Size>> {
+  claim keeps_neighbors_together(census, result)
+
   grounds = invent_grounds(census, edit rng)
   characters = grounds.map(ground => invent_character(ground, edit rng))
   var rows = census.groups.map(group => characters.map(part => part.pull_on(group.household)))
@@ -126,6 +140,9 @@ fn whole_weight(share: F64) -> Size {
 // The other beekeepers on houseboats go wherever the lost household does. On their own, each would
 // lay a false trail that couldn't be told from the true one until its last day.
 fn keep_neighbors_together(edit rows: [List<Size>], census: Census, edit rng: Rng) {
+  proved require rows.size == census.groups.size, every row in rows { row.size == part_count }
+  claim keeps_neighbors_together(census, rows)
+
   lost = census.groups.find_where(group => group.count > 0 and lost_form.matches(group.household))
     else return
   chosen = rng.weighted(rows[lost].map(weight => F64(weight))) else panic("the trail has leads")
