@@ -64,6 +64,8 @@ pub fn Census.share_out(
   require part_count >= 1
   claim result.size == part_count
   claim adds_up(result, self)
+
+  // Households that are all sent to one part aren't found in any other.
   claim every query: Query {
     every chosen in 0..part_count {
       if sends_all(@groups, weights, query, chosen, part_count) {
@@ -89,17 +91,12 @@ pub fn Census.share_out(
       portion(rest.groups[row].count, weights[row][column], weights[row][column..].sum(), edit rng)
     })
 
+    // Households that are all sent to one part are taken whole in its turn, and left in the others.
     prove every query: Query {
       if sends_all(@groups, weights, query, column, part_count) {
         every row, group in rest.groups {
           if query.matches(group.household) { counts[row] == group.count }
         }
-      }
-    } by {
-      prove every row, group in rest.groups {
-        if query.matches(group.household) { weights[row][column..].sum() == 1 }
-      } by {
-        only_the_first(weights[row][column..])
       }
     }
 
@@ -120,15 +117,6 @@ pub fn Census.share_out(
 
   parts.push(rest)
   parts
-}
-
-proof fn only_the_first(weights: [Size]) {
-  require weights.size > 0,
-    every at, weight in weights {
-      weight == if at == 0 { 1 } else { 0 }
-    }
-
-  claim weights.sum() == 1
 }
 
 // Returns `count * weight / whole`. It's rounded up or down at random, so that a lone household

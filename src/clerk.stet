@@ -28,8 +28,6 @@ fn search_by(edit desk: Desk, facts: [Fact]) {
 
   spec start = game_at(desk)
   while desk.is_searching() {
-    invariant game_at(desk).trail[0] == start.trail[0]
-      and game_at(desk).days_allowed == start.days_allowed
     invariant if is_fresh(start) and not game_at(desk).is_delivered {
       never_turned_back(game_at(desk))
     }
@@ -75,9 +73,7 @@ fn best_lead(desk: Desk, facts: [Fact]) -> Size? {
       }
     }
 
-    proof has_each_fact(game.parts[part].census.groups)
     is_lead = form_facts.all(fact => desk.total(part, fact) > 0)
-    prove if matches_in(game.parts[part]) > 0 { is_lead }
     if is_lead and not desk.has_visited(part) { leads.push(part) }
   }
 

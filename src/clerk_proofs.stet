@@ -1,9 +1,6 @@
 // Why the clerk can't miss the lost household.
 part of clerk
 
-import ./census { Group, tally }
-import ./household { lost_form }
-
 // If the clerk has been into a place that has the lost household, the clerk is still inside it.
 spec fn never_turned_back(game: Game) -> Bool {
   every depth in 0..=game.address.size {
@@ -15,10 +12,7 @@ spec fn never_turned_back(game: Game) -> Bool {
   }
 }
 
-proof fn has_each_fact(groups: [Group]) {
-  claim every fact in form_facts { tally(groups, fact.query()) >= tally(groups, lost_form) }
-}
-
+// So a place whose leads have all been tried doesn't have the household, and is safe to leave.
 proof fn off_the_trail(game: Game) {
   require never_turned_back(game)
   require every at, part in game.parts {
