@@ -43,6 +43,8 @@ fn search_by(edit desk: Desk, facts: [Fact]) {
       }
     } else {
       proof if is_fresh(start) { off_the_trail(before) }
+
+      // This never returns in a whole country, which has the household and so has a lead.
       if not desk.can_zoom_out() { return }
       desk.zoom_out()
       proof if is_fresh(start) { after_going_back(before, game_at(desk)) }

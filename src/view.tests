@@ -44,6 +44,40 @@ test "only a zoom into a new place costs a day" {
   expect player.types("\r") == zoomed
 }
 
+test "each key moves the selection or the tint as README.md says" {
+  moves: List<(Text, Size, Text)> = [
+    (down, 1, "bees"),
+    ("j", 1, "bees"),
+    (up, 6, "bees"),
+    ("k", 6, "bees"),
+    (right, 0, "3 kids"),
+    ("l", 0, "3 kids"),
+    ("\x1b[D", 0, "homes"),
+    ("h", 0, "homes"),
+    ("41", 0, "bees"),
+    ("2", 0, "3 kids"),
+    ("3", 0, "boats"),
+    ("4", 0, "homes"),
+    ("f", 0, "cats"),
+    ("F", 0, "cotts."),
+    ("jj\r{back}", 2, "bees"),
+    ("ajjk\r", 0, "dogs"),
+    ("ajja", 0, "bees"),
+  ]
+
+  (keys, row, heading) = each(moves)
+  var player = Player()
+  ledger = player.sees(keys).ledger()
+  expect ledger.entries[row].is_selected and ledger.tinted_heading == heading
+}
+
+test "Esc goes back" {
+  var player = Player()
+  expect player.types("\r").contains("7 counties")
+  player.session.send_event(:key(:escape, :plain))
+  expect player.types("").contains("7 provinces")
+}
+
 test "every fact can be reached with f" {
   var player = Player()
   var seen = Set.of(player.app.columns())
