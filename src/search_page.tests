@@ -276,6 +276,16 @@ test "days spent in places that are ruled out leave none to spare, however deep 
   expect screen.text.contains(" 7 days left") and days_are_red(screen)
 }
 
+test "a lead that has been tried isn't counted on, even after going into its province again" {
+  var player = Player(1)
+
+  // The sixth province is a wrong one. Its only lead is its first county, which has none.
+  _ = player.types(player.keys_to(5) + "\r\r" + back.repeat(2) + "\r\r")
+  expect not days_are_red(player.sees("\r"))
+  screen = player.sees("\r")
+  expect screen.text.contains(" 7 days left") and days_are_red(screen)
+}
+
 // The days that it takes to deliver the form from here, for someone who knows the address.
 fn days_to_go_straight(take game: Game) -> Int {
   spent = game.visited.size
