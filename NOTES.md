@@ -15,11 +15,12 @@
 6. They're also enough for someone who can only read the totals that I can.
 
 ## Other rules
-- A game has 11 days, or one more than the clerk needs if that's longer. The clerk always tries the untried part that would have the most matches if its traits were mixed at random.
+- A game has 11 days, or one more than the clerk needs if that's longer. The clerk always tries the untried part that would have the most matches if its traits were mixed at random, and goes back when every untried part has a 0 for one of the form's facts.
 - The count closes as soon as the last day is spent, unless it was spent on the right door.
 - The days turn red when there are none to spare, even if the nearest lead is the right one. A lead is an untried place or door that I've seen with all three facts, and the way back to it is free. So the color doesn't depend on where I stand, and doesn't give the address away.
 - A wrong door says who lives there. Knocking on it again is free.
 - The tint shows each part's total against the largest on the map, and not its share of households. A total of 0 is gray. The parts of a place have about equal numbers of households.
+- Each label on the map is on its own part. If a part is in pieces, a zoom frames the largest.
 - The map and the ledger only give totals of single facts. The almanac only has national figures, and is free to read.
 - Two other beekeepers live on houseboats, both on the lost household's street, with other numbers of children.
 - The report gives the address and the clerk's days, whether the form was delivered or not.

@@ -26,15 +26,23 @@ A 0 for any of the form's facts rules a place out, but a place can have all thre
 | q | Quit |
 
 ## What's proved
-These hold for every country. They're about calls that return: that the game never crashes is only tested.
+These hold for every country. They're about calls that return: that the game never crashes is only tested. They stop at the game's state, so what the screen shows of it is only tested too.
 - The counts in smaller places add up exactly to the place that contains them, for every fact and every combination of facts. Each door has one household.
 - Two searches of a country find the same places and counts at the same address, whatever was explored first.
 - Exactly one household matches the form, and only one door does. Knocking there while days remain wins, and nothing else does.
-- A zoom or a knock costs one day the first time and none after that. Going back is free.
+- There are two other beekeepers on houseboats, and both live on the lost household's street.
+- Enter on the map costs one day for a new place or door, and none for one that's been visited. Every other key is free, and so are the almanac, the briefing and the tints. Nothing is paid for twice. The proof starts from a key that the terminal library has read.
+- The report appears as soon as the form is delivered or the last day is spent, and no sooner.
 - Going straight to the door delivers the form within the days allowed.
+- A simulated clerk searches the country before each game, and always delivers the form. You get 11 days, or one more than the clerk took if that's longer. The clerk searches with no deadline, and that the same moves win with one is only tested.
+
+## What the compiler checks
+The clerk can't peek. All that it has is the desk in src/desk.stet, which gives the totals of single facts for the parts on the map, which parts have been tried, and the almanac. Code in the clerk that reads the game behind the desk, or copies the desk to try a move for free, doesn't compile. The desk's totals are proved to be the parts' own, but nothing stops an edit to that file from giving out more.
 
 ## What's only tested
-- The days are also enough for someone who has to search. Before each game, a simulated clerk searches the country by its totals and almanac, and you get more days than the clerk took. A test's player, who can only read the screen, wins 25 games out of 25.
+- The screen shows all that the clerk uses. A test's player, who can only read the screen and follows the clerk's rule, takes exactly the clerk's days in 30 countries, one of which takes 23.
+- The screen tells the truth. Tests read it back and compare it with the game: the ledger and its bars, the map's labels and tints, the houses of a street, the status line and the days, on and off the right trail and in windows from 80 by 20 to 200 by 60. They read the almanac, the briefing and the report too.
+- The days are red just when the leads that have been shown leave none to spare.
 - Weighing the totals pays. The clerk finishes within 11 days in at least four countries out of five, and a player who only avoids zeros does so in fewer than one in three.
 - The almanac points to one animal, and it's the household's.
-- All that's drawn, including the numbers on the screen and the shapes on the map, and what each key does.
+- Which row a key selects and which tint it chooses, that keys are ignored in a window that's too small, and that each part has room on the map.
