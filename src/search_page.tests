@@ -47,6 +47,13 @@ test "a place that's in pieces has a true map" {
   }
 }
 
+// Here the space in "Velvet End" is above a corner of Candle Yard.
+test "a name that overhangs another part keeps its own shade" {
+  var player = Player(65535, (105, 24))
+  screen = player.sees("\r".repeat(5))
+  expect_true_page(player.app, screen)
+}
+
 // Country 51's name has ten letters, and once ran into its total of beekeepers.
 test "the longest name and the widest totals fit the smallest ledger" {
   var player = Player(51, (80, 20))
@@ -72,7 +79,7 @@ fn expect_true_page(app: App, screen: Screen) {
   if app.game.here().level is :street {
     expect_true_street(app, screen, picture)
   } else {
-    expect_true_labels(app, picture)
+    expect_true_labels(app, screen, picture)
     expect_true_shapes(app, screen, picture)
   }
 }
@@ -177,7 +184,7 @@ fn part_under(app: App, picture: Picture, column: Int, half_row: Int) -> Size? {
   number
 }
 
-fn expect_true_labels(app: App, picture: Picture) {
+fn expect_true_labels(app: App, screen: Screen, picture: Picture) {
   (labels, totals, shades) = (picture.labels(), tinted_totals_of(app), shades_of(app))
   expect labels.size == 7 and picture.words.size == 14
   for at, part in app.game.parts {
@@ -186,7 +193,12 @@ fn expect_true_labels(app: App, picture: Picture) {
     label = labels.first_where(label => label.name.text == written) else panic("{written} is lost")
     expect label.total.number() == totals[at]
     expect label.total.style.reverse == (at == app.selected)
-    if at != app.selected { expect label.total.style.background == shades[at] }
+    if at != app.selected {
+      for word in [label.name, label.total] {
+        cells = screen.cells[word.row][word.start..word.end]
+        expect cells.all(cell => cell.style.background == shades[at])
+      }
+    }
 
     // It's written on its own part, or at least reaches into it.
     var is_on_its_part = false
@@ -208,6 +220,9 @@ fn expect_true_shapes(app: App, screen: Screen, picture: Picture) {
   var outline_cells = 0
   for row in picture.top..picture.bottom {
     for column in picture.left..picture.right {
+      // The space in a street's name is part of its label.
+      if picture.words.any(word => word.row == row and word.start <= column < word.end) { continue }
+
       cell = screen.cells[row][column]
       if cell.char is ' ' and not cell.style.reverse {
         if part_under(app, picture, column, 2 * row) is some(at) {
