@@ -1,4 +1,6 @@
 import extra/tui
+import ./player { Player }
+import ./screen { as_shown }
 
 // The background of the cell at the middle of each part, away from the selected part's label.
 fn shades_on(app: App) -> List<tui.Color> {
@@ -21,6 +23,18 @@ test "each part is tinted by its own total of the chosen fact" {
 test "a larger total is brighter, and none looks different from a few" {
   expect shade(10, 10, hue(0)) == hue(0) and shade(5, 10, hue(0)).red < hue(0).red
   expect shade(1, 1_000_000, hue(0)) != shade(0, 1_000_000, hue(0))
+}
+
+// In country 781, the lost household's province has the fewest houseboats, and the next has none.
+test "with 256 colors, a province with a few houseboats doesn't look ruled out" {
+  var player = Player(781)
+  words = player.sees("3k").picture().words
+  shown = ["559", "0"].map(total => {
+    word = words.first_where(word => word.text == total) else panic("{total} isn't on the map")
+    as_shown(word.style, :ansi256).background
+  })
+
+  expect shown[0] != shown[1]
 }
 
 test "each part is labeled with its total, on the smallest map and a large one" {

@@ -1,5 +1,6 @@
 // Reads a screen as a player would, for the tests. It calls nothing of the game's.
-import extra/tui { Frame, Style }
+import colors { ColorSupport }
+import extra/tui { Frame, Run, Style }
 
 pub data Cell { char: Char, style: Style }
 
@@ -11,6 +12,13 @@ pub fn Screen.new(frame: Frame) -> Screen {
   })
 
   Screen { text: frame.text(), cells }
+}
+
+// What becomes of a style on a terminal that only has these colors.
+pub fn as_shown(style: Style, palette: ColorSupport) -> Style {
+  var terminal = tui.Pane.new(2, 1, 0)
+  _ = terminal.push(tui.format_runs([Run { text: "x", style }], palette))
+  terminal.row(0)[0].style
 }
 
 // A word, which takes up the columns `start..end` of a row.
