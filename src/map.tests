@@ -1,3 +1,4 @@
+import colors { ColorSupport }
 import extra/tui
 import ./player { Player }
 import ./screen { as_shown }
@@ -35,6 +36,27 @@ test "with 256 colors, a province with a few houseboats doesn't look ruled out" 
   })
 
   expect shown[0] != shown[1]
+}
+
+// The grays of the 16 colors, of the cube of 216, and of the ramp that follows it.
+fn is_gray(color: tui.Color) -> Bool {
+  match color {
+    :rgb(red, green, blue) => max(red, max(green, blue)) - min(red, min(green, blue)) < 24
+    :numbered(n) => n is 0 | 7 | 8 | 15 | 16 | 59 | 102 | 145 | 188 | 231..=255
+    else => color is :usual | :black | :white
+  }
+}
+
+const palettes: [ColorSupport; 3] = [:true_color, :ansi256, :ansi16]
+
+test "with any number of colors, only a total of 0 is gray, and no shade hides a part or a label" {
+  (palette, tint) = (each(palettes), hue(each(0..=3)))
+  around = [sea, beyond].map(color => as_shown(writing_on(color), palette).background)
+  for total in 0..=200 {
+    shown = as_shown(writing_on(shade(total, 200, tint)), palette)
+    expect is_gray(shown.background) == (total == 0)
+    expect not around.has(shown.background) and shown.color != shown.background
+  }
 }
 
 test "each part is labeled with its total, on the smallest map and a large one" {
