@@ -3,7 +3,7 @@ import vectors { vec2 }
 import extra/tui { Frame, Style }
 import ./app { App }
 import ./chart { Cell }
-import ./paint { Rgb, gray, hue, ink, night, paper, rgb, run }
+import ./paint { Rgb, gray, hue, ink, paper, rgb, run }
 
 const sea = rgb(20, 34, 56)
 const beyond = rgb(32, 34, 40)
@@ -14,7 +14,7 @@ const untinted = rgb(62, 64, 70)
 
 // The shade for a total, beside the largest on the map.
 pub fn shade(total: Size, largest: Size, tint: Rgb) -> Rgb {
-  if total == 0 { untinted } else { night.toward(tint, 28 + 72 * total / largest) }
+  if total == 0 { untinted } else { tint.deepened().toward(tint, 100 * total / largest) }
 }
 
 // Dark writing on a light shade, and light on a dark one.

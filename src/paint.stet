@@ -30,6 +30,16 @@ pub fn Rgb.toward(self, other: Rgb, percent: Int) -> Rgb {
   )
 }
 
+// Returns a hue at its darkest, with all of the gray taken out. One that was only dimmed would be
+// rounded to a gray on a terminal with 256 colors.
+pub fn Rgb.deepened(self) -> Rgb {
+  require @red != @green or @green != @blue
+
+  (low, high) = (min(@red, min(@green, @blue)), max(@red, max(@green, @blue)))
+  parts = [@red, @green, @blue].map(part => u8(90 * Int(part - low) / (high - low)))
+  rgb(parts[0], parts[1], parts[2])
+}
+
 fn blend(from: Int, to: Int, percent: Int) -> u8 { u8(from + (to - from) * percent / 100) }
 
 // The background is always painted, so that the hues can be read on a light terminal too.
