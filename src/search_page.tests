@@ -47,6 +47,17 @@ test "a place that's in pieces has a true map" {
   }
 }
 
+test "an initial isn't written on a neighbor's shape" {
+  var player = Player(107, (80, 20))
+  picture = player.sees(player.keys_to(3) + "\r").picture()
+  for at, part in player.app.game.parts {
+    initial = picture.words.first_where(word => word.text == part.name[..1]) else panic("it's lost")
+    expect [0, 1].any(half => {
+      part_under(player.app, picture, initial.start, 2 * initial.row + half) == at
+    })
+  }
+}
+
 // Here the space in "Velvet End" is above a corner of Candle Yard.
 test "a name that overhangs another part keeps its own shade" {
   var player = Player(65535, (105, 24))
