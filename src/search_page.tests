@@ -6,7 +6,7 @@ import ./game { Game }
 import ./household { Animal, Children, Fact, Home, Query, Trade, form_facts }
 import ./place { Place }
 import ./player { Player, back }
-import ./screen { Ledger, Picture, Screen, joined }
+import ./screen { Ledger, Picture, Screen, Word, joined }
 
 // The smallest, the usual, the first with bars, one between the ledger's limits, and a large one.
 const windows: List<(Int, Int)> = [(80, 20), (80, 24), (81, 22), (125, 31), (200, 60)]
@@ -47,14 +47,22 @@ test "a place that's in pieces has a true map" {
   }
 }
 
+// Labels have the least room here.
+test "every label is true in the smallest window" {
+  set_time_limit(120s)
+  var player = Player(u32(each(0..20)), (80, 20)), rng = random.new(player.app.country_number)
+  for _ in 0..5 {
+    screen = player.sees(player.keys_to(rng.below(7)) + "\r")
+    expect_true_labels(player.app, screen, screen.picture())
+  }
+}
+
 test "an initial isn't written on a neighbor's shape" {
   var player = Player(107, (80, 20))
   picture = player.sees(player.keys_to(3) + "\r").picture()
   for at, part in player.app.game.parts {
     initial = picture.words.first_where(word => word.text == part.name[..1]) else panic("it's lost")
-    expect [0, 1].any(half => {
-      part_under(player.app, picture, initial.start, 2 * initial.row + half) == at
-    })
+    expect is_on(player.app, picture, initial, at)
   }
 }
 
@@ -211,18 +219,19 @@ fn expect_true_labels(app: App, screen: Screen, picture: Picture) {
       }
     }
 
-    // It's written on its own part, or at least reaches into it.
-    var is_on_its_part = false
-    for word in [label.name, label.total] {
-      for column in word.start..word.end {
-        for half_row in 2 * word.row..2 * word.row + 2 {
-          if part_under(app, picture, column, half_row) == at { is_on_its_part = true }
-        }
-      }
-    }
-
-    expect is_on_its_part
+    // Both lines are written on their own part, though a long one may overhang it.
+    expect is_on(app, picture, label.name, at) and is_on(app, picture, label.total, at)
   }
+}
+
+fn is_on(app: App, picture: Picture, word: Word, part: Size) -> Bool {
+  for column in word.start..word.end {
+    for half_row in 2 * word.row..2 * word.row + 2 {
+      if part_under(app, picture, column, half_row) == part { return true }
+    }
+  }
+
+  false
 }
 
 // Each shape is filled with its own part's shade, and the light outline is the selected part's.
