@@ -1,4 +1,5 @@
 // The map: each part's shape, tinted by its total of the chosen fact and labeled with it.
+import arrays
 import vectors { vec2 }
 import extra/tui { Frame, Style }
 import ./app { App }
@@ -104,8 +105,8 @@ fn Label.touches(self, other: Label) -> Bool {
     and other.column <= @column + @width()
 }
 
-// Puts each label as near to its part's center as the earlier labels allow, with the middle of its
-// total on that part.
+// Puts each label as near to its part's center as the earlier labels allow, with the middle of each
+// line on that part.
 fn labels(app: App, totals: [Size], columns: Size, rows: Size) -> List<Label> {
   var placed = List<Label>()
   for at, part in app.game.parts {
@@ -123,9 +124,13 @@ fn labels(app: App, totals: [Size], columns: Size, rows: Size) -> List<Label> {
     })
 
     best = spots.min_by(spot => {
-      (x, y) = (spot.column + (spot.width() - 1) / 2, 2 * (spot.row + 1))
-      is_astray = cell_under(app, x, y, (columns, 2 * rows)) != :part(u8(at))
-      (placed.count(other => spot.touches(other)), is_astray)
+      // A label is four pixels tall. In a part that's too thin for that, the inner two come first.
+      x = spot.column + (spot.width() - 1) / 2
+      astray = arrays.map([0, 1, 2, 3], down => {
+        cell_under(app, x, 2 * spot.row + down, (columns, 2 * rows)) != :part(u8(at))
+      })
+
+      (placed.count(other => spot.touches(other)), astray[1] or astray[2], astray[0] or astray[3])
     })
 
     placed.push(best else panic("there are nudges"))
