@@ -1,4 +1,5 @@
-import ./census { Census }
+import ./census { Census, Group }
+import ./household { Household, everyone }
 import ./search_page
 
 test "the selection wraps around, and comes back to the place that was left" {
@@ -34,4 +35,16 @@ test "a street where nobody lives can be shown, and takes no days" {
   app.visit_selected()
   screen = search_page.draw(app, 80, 24).text()
   expect screen.contains("Nobody lives here") and screen.contains("11 days left")
+}
+
+test "a street of one household is described in the singular" {
+  household = Household { trade: :farmer, children: :one, home: :cottage, animal: :cat }
+  census = Census { groups: [Group { household, count: 1 }] }
+  ward = Place { name: "Inkworth", level: :ward, seed: 0, census }
+  var app = App { ..App(1), game: Game(ward, 11) }
+  street = app.game.parts.find_where(part => part.total(everyone) == 1) else panic("it has one")
+  app.move_selection(street)
+  expect search_page.draw(app, 80, 24).text().contains(" is a street of 1 household. ")
+  app.visit_selected()
+  expect search_page.draw(app, 80, 24).text().contains(" 1 door ")
 }
