@@ -41,7 +41,8 @@ pub fn draw(app: App, columns: Size, rows: Size) -> Frame {
 
 fn draw_names(edit frame: Frame, app: App, listed: Listing) {
   here = app.game.here()
-  frame.put(2, 0, "{app.game.parts.size} {level_below(here.level).plural}", ink(gray))
+  level = level_below(here.level)
+  frame.put(2, 0, app.game.parts.size.with_noun(level.name, level.plural), ink(gray))
   draw_rule(edit frame, 1, if listed.first > 0 { " ↑ more " } else { "" })
   for at in listed.first..listed.end {
     is_visited = app.game.has_visited(at)

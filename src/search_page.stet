@@ -108,7 +108,7 @@ fn status(app: App) -> Text {
     return "{part.name} has {part.census.groups[0].household.description()}."
   }
 
-  size = "a {part.level.name} of {part.total(everyone).with_commas()} households"
+  size = "a {part.level.name} of {part.total(everyone).with_noun("household")}"
   cost = if is_visited { "Going in again is free." } else { "Zooming in takes a day." }
   "{part.name} is {size}. {cost}"
 }

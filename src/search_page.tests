@@ -143,14 +143,15 @@ fn true_status(app: App) -> Text {
 
   kind = ["province", "county", "district", "parish", "ward", "street"][app.game.address.size]
   cost = if is_free { "Going in again is free." } else { "Zooming in takes a day." }
-  "{part.name} is a {kind} of {part.total(everyone).with_commas()} households. {cost}"
+  "{part.name} is a {kind} of {part.total(everyone).with_noun("household")}. {cost}"
 }
 
 fn expect_true_ledger(app: App, ledger: Ledger) {
   (parts, facts) = (app.game.parts, facts_of(app))
   kinds = ["provinces", "counties", "districts", "parishes", "wards", "streets", "doors"]
   headings = "bees 3 kids boats {app.spare_fact.heading()}"
-  expect ledger.headings == "{parts.size} {kinds[app.game.address.size]} {headings}"
+  kind = if parts.size == 1 { "door" } else { kinds[app.game.address.size] }
+  expect ledger.headings == "{parts.size} {kind} {headings}"
   expect ledger.tinted_heading == facts[app.column].heading()
   expect ledger.sum.name == app.game.here().name
   expect ledger.sum.totals == totals_of(app.game.here(), facts)
