@@ -63,3 +63,10 @@ test "streets are neither empty nor endless" {
   set_time_limit(120s)
   expect street_sizes(country(0)).all(size => 1 <= size <= 60)
 }
+
+// In this ward of country 24852, all but one of the households kept bees.
+test "the lost household's ward has no empty street" {
+  var ward = country(24852)
+  for part in [6, 1, 5, 1, 1] { ward = ward.parts()[part] }
+  expect ward.total(lost_form) == 1 and street_sizes(ward).all(size => size >= 10)
+}
