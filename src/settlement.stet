@@ -61,18 +61,34 @@ fn invent_grounds(census: Census, edit rng: Rng) -> List<Ground> {
   // Without bees or without boats there's nothing to keep apart. Crowding the rest into half of the
   // parts at every zoom would end in wards where everyone keeps bees, and half the streets are
   // empty.
-  if census.total(Query { trade: :beekeeper }) == 0
-      or census.total(Query { home: :houseboat }) == 0 {
-    return List.filled(part_count, Ground.both)
-  }
+  meadows = parts_filled_by(census, Query { trade: :beekeeper })
+  water = parts_filled_by(census, Query { home: :houseboat })
+  if meadows == 0 or water == 0 { return List.filled(part_count, Ground.both) }
 
   is_on_trail = census.total(lost_form) > 0
   lead_counts: List<Int> = if is_on_trail { [3, 3, 4] } else { [0, 0, 0, 0, 1] }
-  var grounds = List.filled(lead_counts[rng.below(lead_counts.size)], Ground.both)
+  lead_count = max(lead_counts[rng.below(lead_counts.size)], meadows + water - part_count)
   others: [Ground; 7] = [:meadows, :water, :meadows, :water, :neither, :meadows, :water]
-  grounds.extend(others[..part_count - grounds.size])
+  var grounds = List.filled(lead_count, Ground.both) + others[..part_count - lead_count]
+
+  // Where bees or boats are too common for that mix, or together leave no part for `neither`, they
+  // get the room that they need.
+  if grounds.count(ground => ground.has_meadows) < meadows
+      or grounds.count(ground => ground.has_water) < water
+      or meadows + water >= part_count {
+    for at in lead_count..part_count {
+      grounds[at] = if at < meadows { :meadows } else { :water }
+    }
+  }
+
   rng.shuffle(edit grounds)
   grounds
+}
+
+// How many parts these households would fill by themselves, rounded up.
+fn parts_filled_by(census: Census, query: Query) -> Size {
+  total = census.total(query)
+  if total == 0 { 0 } else { (part_count * total).ceil_div(census.total(everyone)) }
 }
 
 // Animals cluster most of all, which rewards the player who works out the smudged line.
