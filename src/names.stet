@@ -9,7 +9,7 @@ const land_stems: List<Text> = [
 const land_endings: List<Text> = ["avia", "emark", "esse", "ovia", "andy", "enland", "ory", "ania"]
 
 const town_stems: List<Text> = [
-  "Ash", "Bram", "Crow", "Dun", "Elder", "Fox", "Gorse", "Hazel", "Ink", "Kiln", "Lark", "Moss",
+  "Ash", "Bram", "Crow", "Dun", "Elder", "Fox", "Gorse", "Hazel", "Ink", "Kiln", "Lark", "Mint",
   "Nettle", "Otter", "Plum", "Quern", "Rook", "Salt", "Thorn", "Upper", "Vetch", "Wren", "Yew",
 ]
 
