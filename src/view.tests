@@ -78,6 +78,12 @@ test "Esc goes back" {
   expect player.types("").contains("7 provinces")
 }
 
+test "Backspace goes back on a terminal that sends it as Ctrl-H" {
+  var player = Player()
+  expect player.types("\r").contains("7 counties")
+  expect player.types("\x08").contains("7 provinces")
+}
+
 test "every fact can be reached with f" {
   var player = Player()
   var seen = Set.of(player.app.columns())
