@@ -84,6 +84,22 @@ test "Backspace goes back on a terminal that sends it as Ctrl-H" {
   expect player.types("\x08").contains("7 provinces")
 }
 
+test "a key does the same however the terminal sends it" {
+  spellings: List<(Text, Text)> = [
+    (up, "\x1bOA"),
+    (down, "\x1bOB"),
+    (right, "\x1bOC"),
+    ("\x1b[D", "\x1bOD"),
+    ("\r", "\x1bOM"),
+    (back, "\x08"),
+  ]
+
+  (usual, other) = each(spellings)
+  way_to_page = each("\r", "a", "?")
+  var first = Player(), second = Player()
+  expect first.sees(way_to_page + usual) == second.sees(way_to_page + other)
+}
+
 test "every fact can be reached with f" {
   var player = Player()
   var seen = Set.of(player.app.columns())
