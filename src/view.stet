@@ -1,6 +1,6 @@
 // Which page is on the screen, and what each key does.
 import extra/term_ui as ui
-import extra/tui { Frame, Key }
+import extra/tui { Event, Frame, Key }
 import ./almanac_page
 import ./app { App }
 import ./game { matches_in }
@@ -29,13 +29,21 @@ pub fn show(edit app: App) {
     }
 
     ui.on_event(event => {
-      :key(key, :plain) = event else return false
+      key = key_in(event) else return false
       press(edit app, key)
       true
     })
 
     ui.canvas((edit frame) => frame.put_frame(0, 0, page(app, columns, rows)))
   })
+}
+
+fn key_in(event: Event) -> Key? {
+  match event {
+    :key(key, :plain) => key
+    :key(:char('h'), :ctrl) => Key.backspace  // Some terminals send it this way.
+    else => none
+  }
 }
 
 fn page(app: App, columns: Size, rows: Size) -> Frame {
