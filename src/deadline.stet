@@ -16,6 +16,9 @@ pub fn clerks_game(country: Place) -> Game {
   claim result.trail[0] == country
   claim if is_playable(country) { result.is_delivered }
 
+  // Every day in it was spent by the clerk, and not by someone who knows the address.
+  claim never uses game.Game.visit except [clerk.search]
+
   var desk = Desk(Game(country, no_deadline))
   clerk.search(edit desk)
   desk.into_game()
