@@ -34,6 +34,9 @@ pub type App {
   claim is_playable(@game.trail[0]) and @game.days_allowed >= fewest_days
   claim tally(@game.trail[0].census.groups, moored_beekeepers) == 3
 
+  // Enter always has a place or a door to act on, unless nobody lives here.
+  claim @selected < @game.parts.size or (@game.parts.is_empty() and @selected == 0)
+
 pub fn App.new(country_number: u32) -> App {
   claim result.game.visited.is_empty() and result.game.days_allowed > result.clerks_days
   claim result.page is :briefing and not result.game.is_delivered

@@ -57,7 +57,7 @@ fn page(app: App, columns: Size, rows: Size) -> Frame {
 
 fn press(edit app: App, key: Key) {
   spec before = old app.game
-  spec is_visit = old app.page is :search and key is :enter and old app.selected < before.parts.size
+  spec is_visit = old app.page is :search and key is :enter and not before.parts.is_empty()
   spec is_back = old app.page is :search and key is :escape | :backspace
   spec is_new_game = old app.page is :report and key is :char('n')
   spec is_searching = not before.is_delivered and before.visited.size < before.days_allowed
