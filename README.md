@@ -31,17 +31,19 @@ These hold for every country. They're about calls that return: that the game nev
 - Two searches of a country find the same places and counts at the same address, whatever was explored first.
 - Exactly one household matches the form, and only one door does. Knocking there while days remain wins, and nothing else does.
 - There are two other beekeepers on houseboats, and both live on the lost household's street.
-- Enter on the map costs one day for a new place or door, and none for one that's been visited. Every other key is free, and so are the almanac, the briefing and the tints. Nothing is paid for twice. The proof starts from a key that the terminal library has read.
+- Enter on the map costs one day for a new place or door, and none for one that's been visited. Every other key is free, and so are the almanac, the briefing and the tints. Nothing is paid for twice. That each key press reaches this code, and just once, is only tested.
 - The report appears as soon as the form is delivered or the last day is spent, and no sooner.
 - Going straight to the door delivers the form within the days allowed.
 - A simulated clerk searches the country before each game, and always delivers the form. You get 11 days, or one more than the clerk took if that's longer. The clerk searches with no deadline, and that the same moves win with one is only tested.
 
 ## What the compiler checks
-The clerk can't peek. All that it has is the desk in src/desk.stet, which gives the totals of single facts for the parts on the map, which parts have been tried, and the almanac. Code in the clerk that reads the game behind the desk, or copies the desk to try a move for free, doesn't compile. The desk's totals are proved to be the parts' own, but nothing stops an edit to that file from giving out more.
+The clerk can't peek. All that it has is the desk in src/desk.stet, which gives the totals of single facts for the parts on the map, which parts have been tried, and the almanac. Code in the clerk that reads the game behind the desk, or copies the desk to try a move for free, doesn't compile. The desk's totals are proved to be the parts' own, but the compiler doesn't stop an edit to that file from giving out more. Nobody but the clerk can spend a day in the search that sets the deadline.
 
 ## What's only tested
 - The screen shows all that the clerk uses. A test's player, who can only read the screen and follows the clerk's rule, takes exactly the clerk's days in 30 countries, one of which takes 23.
 - The screen tells the truth. Tests read it back and compare it with the game: the ledger and its bars, the map's labels and tints, the houses of a street, the status line and the days, on and off the right trail and in windows from 80 by 20 to 200 by 60. They read the almanac, the briefing and the report too.
+- Only a total of 0 is gray, in full color, in 256 colors and in 16.
+- The parts of a place are of about the same size.
 - The days are red just when the leads that have been shown leave none to spare.
 - Weighing the totals pays. The clerk finishes within 11 days in at least four countries out of five, and a player who only avoids zeros does so in fewer than one in three.
 - The almanac points to one animal, and it's the household's.
