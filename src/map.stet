@@ -1,5 +1,4 @@
 // The map: each part's shape, tinted by its total of the chosen fact and labeled with it.
-import arrays
 import vectors { vec2 }
 import extra/tui { Frame, Style }
 import ./app { App }
@@ -126,7 +125,7 @@ fn labels(app: App, totals: [Size], columns: Size, rows: Size) -> List<Label> {
     best = spots.min_by(spot => {
       // A label is four pixels tall. In a part that's too thin for that, the inner two come first.
       x = spot.column + (spot.width() - 1) / 2
-      astray = arrays.map([0, 1, 2, 3], down => {
+      astray = List.filled_by(4, down => {
         cell_under(app, x, 2 * spot.row + down, (columns, 2 * rows)) != :part(u8(at))
       })
 
