@@ -1,32 +1,37 @@
 # Notes
 
 ## Open questions about the spec
-- Is the form the same in every game? Taken as yes: it always lists a beekeeper, three children and a houseboat. The country, and so the address, is what changes.
-- Are the days "enough" for someone who knows the address, or for someone who has to search? Taken as both. See the last two rules below.
-- What can the player know about which traits go together? The spec doesn't say, so the form has a fourth line, the household's animal, which is smudged. An almanac of national figures lets the player work it out.
-- Are there "none to spare" by what the player knows, or by the true address? Taken as by what the player knows, since otherwise the color of the days would tell a true lead from a false one. So on a false lead the days may not be red though the game is already lost.
-- Where should Esc lead from an almanac that was opened in the briefing? Taken as the map, as from any other. It could return to the briefing instead.
-- Should a game end once it can't be won? Taken as no, since that would give the trail away. The count only closes when the days are spent.
+- May a postbag's forms change how common a fact is? Taken as yes: in a postbag's country, the facts on all three forms are about as rare as the usual form's, even farmers or cottages. Otherwise a form of common facts would have no 0 to go by, and no animal that stands out.
 
 ## Rules that must always hold
 1. The counts in smaller places add up exactly to the place that contains them, for every fact, right down to front doors.
-2. A place is the same whatever order I explore in, and however often I come back.
-3. Exactly one household in the country matches the whole form, and I win by delivering to that door and no other.
-4. I'm charged one day for zooming into a new place or knocking on a door, and never for anything else.
-5. The days that I'm given are enough to go straight to the door and deliver the form.
-6. They're also enough for someone who can only read the totals that I can.
+2. A place is the same whatever order I explore in, however often I come back, and whichever form is in hand.
+3. Each form matches exactly one household in the country, and is delivered once, at that door and no other. I win when every form is delivered, and only then.
+4. I'm charged one day for zooming into a new place or knocking on a new door, and never for anything else. It's then paid for, for every form.
+5. The days that I'm given are enough to go straight to each door and deliver every form.
+6. They're also enough for someone who can only read what I can.
+7. A ✗ never marks a place where the household of the form in hand lives.
 
 ## Other rules
-- A game has 11 days, or one more than the clerk needs if that's longer. The clerk always tries the untried part that would have the most matches if its traits were mixed at random, and goes back when every untried part has a 0 for one of the form's facts.
-- The count closes as soon as the last day is spent, unless it was spent on the right door.
-- The days turn red when there are none to spare, even if the nearest lead is the right one. A lead is an untried place or door that I've seen with all three facts, and the way back to it is free. So the color doesn't depend on where I stand, and doesn't give the address away.
+- The plain game's form, which is also a postbag's first, always lists a beekeeper, three children and a houseboat. A postbag's other two vary with its number, and no two of its forms share a trade, a number of children or a home.
+- Each form's animal is smudged, and the almanac points to just that one. Two forms may have the same animal.
+- A postbag's three households live in one county, on three different streets.
+- A plain game has 11 days and a postbag 24, or one more than the clerk needs if that's longer.
+- A lead for a form is an untried place or door that I've seen with all three of its facts. The clerk takes the forms in order, each from where the last was delivered. Of the parts that are leads or have one left in them, the clerk always tries the one that would have the most matches if its traits were mixed at random, and goes back when there's none. For a province or a county, the clerk multiplies the matches of all the forms.
+- The count closes as soon as the last day is spent, unless that delivered the last form. A game that can't be won any more goes on until then, since ending it would give the trail away.
+- The days turn red when there are none to spare, even if each undelivered form's nearest lead is the right one. The way back to a lead is free, and a zoom that forms would share is counted for each. So the color doesn't depend on where I stand or which form I hold, and doesn't give an address away. On a false lead, the days may not be red though the game is already lost.
+- A place that I've paid for shows ✗ in place of ✓, in the ledger and on the map, when no lead for the form in hand is left in it at any depth. Doors keep their ticks.
+- Going into a place again selects the row that I last had there, whichever form I held.
+- Tab, on the map or in the almanac, takes the next undelivered form, and keeps the selected row or animal. Each form has its own tint and last column.
+- A knock delivers whichever form the household matches, in hand or not. If it was in hand, the next undelivered one comes to hand. While that door is selected, the status line says which form it got.
+- Esc leads from the almanac to the map, even if it was opened in the briefing.
 - A wrong door says who lives there. Knocking on it again is free.
 - The tint shows each part's total against the largest on the map, and not its share of households. A total of 0 is gray and no other is, even on a terminal with only 256 colors or 16.
 - The parts of a place have about equal numbers of households, however common bees and boats are there. Streets vary more, by chance, and most have 10 to 35.
 - Each label on the map has its name and its total on its own part, though a long one may overhang. If a part is in pieces, a zoom frames the largest.
 - The map and the ledger only give totals of single facts. The almanac only has national figures, and is free to read.
-- Two other beekeepers live on houseboats, both on the lost household's street, with other numbers of children.
-- The report gives the address and the clerk's days, whether the form was delivered or not.
-- A country's number is from 0 to 4294967295, and a random one is below a million. `n` goes to the next number.
+- Two other beekeepers live on houseboats, both on the lost household's street, with other numbers of children. A postbag's other households each have two such neighbors too, with their trade and their home.
+- The report gives each form's address and animal, and the clerk's days, whether it was delivered or not. A postbag's also gives my days, and the day of each delivery.
+- A country's number is from 0 to 4294967295, and a random one is below a million. `n` goes to the next number, in the same kind of game. A number's postbag isn't set in its plain game's country.
 - Nothing is saved, and `q` quits without asking.
 - In a window that's too small, the game asks for a larger one, and every key but `q` and the terminal's own (such as Ctrl-C) is ignored.
