@@ -2,7 +2,7 @@
 import ./census { tally }
 import ./chart { Chart }
 import ./deadline
-import ./game { Game, fewest_days, is_playable }
+import ./game { Address, Game, fewest_days, is_playable }
 import ./household { Animal, Fact, all_facts, form_facts, moored_beekeepers }
 import ./place { Place }
 
@@ -26,6 +26,8 @@ pub type App {
   pub readonly chart: Chart,
   // The position of the highlighted part.
   pub readonly selected: Size = 0,
+  // The name of the part that was highlighted in each place when the player last went back from it.
+  last_selected: Map<Address, Text> = Map(),
   // The column that tints the map.
   pub column: Column = 0,
   pub readonly spare_fact: Fact = :household,
@@ -101,14 +103,24 @@ pub fn App.visit_selected(edit self) {
   if @selected_part() is none { return }
   depth = @game.address.size
   @game.visit(@selected)
-  if @game.address.size > depth { (@selected, @chart) = (0, chart_of(@game)) }
+  if @game.address.size > depth {
+    (@selected, @chart) = (row_last_had(@game, @last_selected), chart_of(@game))
+  }
+
   if @game.outcome() is not :searching { @page = :report }
+}
+
+// It's the first row in a place that's new.
+fn row_last_had(game: Game, last_selected: Map<Address, Text>) -> Size {
+  name = last_selected.get(game.address) else return 0
+  game.parts.find_where(part => part.name == name) else panic("a place is the same on every visit")
 }
 
 // Goes back up a level, and selects the place that was left.
 pub fn App.zoom_out(edit self) {
   left = @game.address.last() else return
   if @game.outcome() is not :searching { return }
+  if @selected_part() is some(part) { @last_selected[@game.address] = part.name }
   @game.zoom_out()
   (@selected, @chart) = (left, chart_of(@game))
 }

@@ -151,6 +151,36 @@ test "a place looks the same after a detour" {
   expect wanderer.app.chart == direct.app.chart and wanderer.app.game.parts == direct.app.game.parts
 }
 
+test "a paid route is retraced by Enter alone, for free" {
+  var player = Player(2027)
+  first = player.sees("")
+  expect player.sees("\t") == first
+  for row in [4, 5, 5] { _ = player.types(player.keys_to(row - 1) + "\r") }
+  screen = player.sees(back.repeat(3) + "\r\r\r")
+  expect screen.line(1).ends_with(" › Pelenland › Rookholt › Nettlestead")
+  expect screen.line(0).ends_with(" 9 days left")
+
+  for row in [5, 2, 2, 7] { _ = player.types(player.keys_to(row - 1) + "\r") }
+  report = player.sees("").story().prose
+  expect report.contains("You took 7 of your 12 days.") and report.contains("needs 11 days.")
+}
+
+test "each place has the row that was last selected there, even if it wasn't tried" {
+  var player = Player()
+  _ = player.types("\rjjj{back}j\rk{back}k")
+  expect player.sees("\r").ledger().entries[3].is_selected
+  expect player.sees("j{back}j\r").ledger().entries[6].is_selected
+  expect player.sees("{back}k\r").ledger().entries[4].is_selected
+  expect player.sees("{back}k\r").ledger().entries[0].is_selected
+}
+
+test "a street has the door that was last selected there" {
+  var player = Player()
+  for _ in 0..6 { _ = player.goes_right() }
+  last_door = player.types(up)
+  expect player.types("{back}{back}\r\r") == last_door
+}
+
 test "every door of a street can be brought into view" {
   var player = Player(1, (80, 20))
   for _ in 0..6 { _ = player.goes_right() }
