@@ -77,6 +77,11 @@ pub fn App.tinted_totals(self) -> List<Size> {
 // This is none only in a place where nobody lives.
 pub fn App.selected_part(self) -> read Place? { @game.parts.get(@selected) }
 
+// What goes before the name of a part that's been paid for.
+pub fn App.mark(self, part: Size) -> Str {
+  if @game.is_exhausted(part) { "✗" } else if @game.has_visited(part) { "✓" } else { "" }
+}
+
 pub fn App.move_selection(edit self, step: Int) {
   if not @game.parts.is_empty() { @selected = (@selected + step).floor_mod(@game.parts.size) }
 }

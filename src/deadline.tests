@@ -41,7 +41,7 @@ fn plays_by_the_screen(edit player: Player) -> Text {
   while screen.contains(" left") {
     homes = Map.of(reads_ledger(edit player, "F".repeat(steps)), row => (row.name, row.totals[3]))
     leads = reads_ledger(edit player, "f".repeat(steps))
-      .filter(row => not row.is_ticked and not row.totals[..3].has(0))
+      .filter(row => row.mark == "" and not row.totals[..3].has(0))
     best = leads.max_by(row => {
       households = F64(homes[row.name])
       var matches = households

@@ -88,6 +88,16 @@ pub fn Game.outcome(self) -> Outcome {
 
 pub fn Game.has_visited(self, part: Size) -> Bool { @visited.has(@address + [part]) }
 
+// Whether a part is a place that's been paid for, and has no lead left in it at any depth.
+pub fn Game.is_exhausted(self, part: Size) -> Bool {
+  require part < @parts.size
+
+  there = @address + [part]
+  @parts[part].level is not :door
+    and @visited.has(there)
+    and not @leads.any(lead => lead.starts_with(there))
+}
+
 // Zooms into one of the parts, or knocks if it's a door. It does nothing once the search is over.
 pub fn Game.visit(edit self, part: Size) {
   require part < @parts.size

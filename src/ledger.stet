@@ -45,9 +45,8 @@ fn draw_names(edit frame: Frame, app: App, listed: Listing) {
   frame.put(2, 0, app.game.parts.size.with_noun(level.name, level.plural), ink(gray))
   draw_rule(edit frame, 1, if listed.first > 0 { " ↑ more " } else { "" })
   for at in listed.first..listed.end {
-    is_visited = app.game.has_visited(at)
-    if is_visited { frame.put(0, listed.row_of(at), "✓", ink(gray)) }
-    style = ink(if is_visited { gray } else { paper })
+    frame.put(0, listed.row_of(at), app.mark(at), ink(gray))
+    style = ink(if app.game.has_visited(at) { gray } else { paper })
     name = " {app.game.parts[at].name} "
     frame.put(1, listed.row_of(at), name, Style { ..style, reverse: at == app.selected })
   }

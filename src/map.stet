@@ -111,7 +111,7 @@ fn labels(app: App, totals: [Size], columns: Size, rows: Size) -> List<Label> {
   for at, part in app.game.parts {
     // A small map only has room for a name's initial, which no other part has.
     title = if columns >= 56 { part.name[..] } else { part.name.first_bytes(1) }
-    name = if app.game.has_visited(at) { "✓{title}" } else { "{title}" }
+    name = "{app.mark(at)}{title}"
     label = Label { name, total: totals[at].with_commas(), column: 0, row: 0 }
     center = app.chart.centers[at]
     column = (center.x * F64(columns)).to_int_clamped(0, columns) - label.width() / 2

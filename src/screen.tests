@@ -54,7 +54,8 @@ pub fn Word.number(self) -> Int {
 // One row of the ledger. `bars` has the length of the bar under each total, if there's room.
 pub data Entry {
   name: Text,
-  is_ticked: Bool,
+  // It's ✓, ✗ or empty.
+  mark: Text,
   is_selected: Bool,
   totals: List<Int>,
   bars: List<Int> = [],
@@ -108,10 +109,11 @@ pub fn Screen.ledger(self) -> Ledger {
 }
 
 fn entry_of(words: [Word]) -> Entry {
-  name = words[..words.size - 4].filter(word => word.text != "✓")
+  marks = if words[0].text is "✓" | "✗" { 1 } else { 0 }
+  name = words[marks..words.size - 4]
   Entry {
     name: joined(name),
-    is_ticked: words[0].text == "✓",
+    mark: joined(words[..marks]),
     is_selected: name.any(word => word.style.reverse),
     totals: words.last_items(4).map(word => word.number()),
   }

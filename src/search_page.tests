@@ -3,7 +3,7 @@ import random
 import vectors { vec2 }
 import extra/tui { Color }
 import ./game { Game }
-import ./household { Animal, Children, Fact, Home, Query, Trade, form_facts }
+import ./household { Animal, Children, Fact, Home, Query, Trade, form_facts, lost_form }
 import ./place { Place }
 import ./player { Player, back }
 import ./screen { Ledger, Picture, Screen, Word, joined }
@@ -111,6 +111,27 @@ fn totals_of(place: Place, facts: [Fact]) -> List<Int> {
 
 fn was_visited(app: App, part: Size) -> Bool { app.game.visited.has(app.game.address + [part]) }
 
+// This searches the paid places afresh, and doesn't use the game's list of leads.
+fn has_lead_left(app: App, place: Place, address: List<Size>) -> Bool {
+  if not app.game.visited.has(address) { return not totals_of(place, form_facts).has(0) }
+  if place.level is :door { return false }
+  for at, part in place.parts() {
+    if has_lead_left(app, part, address + [at]) { return true }
+  }
+
+  false
+}
+
+fn true_mark(app: App, part: Size) -> Str {
+  if not was_visited(app, part) { return "" }
+  place = app.game.parts[part]
+  if place.level is :door or has_lead_left(app, place, app.game.address + [part]) { return "✓" }
+
+  // Whatever the rule, a cross mustn't put the player off the right trail.
+  expect place.total(lost_form) == 0
+  "✗"
+}
+
 fn expect_true_header(app: App, screen: Screen) {
   spent = app.game.visited.size
   left = app.game.days_allowed - spent
@@ -165,7 +186,7 @@ fn expect_true_ledger(app: App, ledger: Ledger) {
   for row, entry in ledger.entries {
     at = first + row
     expect entry.name == parts[at].name and entry.totals == totals_of(parts[at], facts)
-    expect entry.is_selected == (at == app.selected) and entry.is_ticked == was_visited(app, at)
+    expect entry.is_selected == (at == app.selected) and entry.mark == true_mark(app, at)
   }
 
   if ledger.entries.size == parts.size {
@@ -209,7 +230,7 @@ fn expect_true_labels(app: App, screen: Screen, picture: Picture) {
   expect labels.size == 7 and picture.words.size == 14
   for at, part in app.game.parts {
     name = if picture.right - picture.left >= 56 { part.name[..] } else { part.name[..1] }
-    written = if was_visited(app, at) { "✓{name}" } else { "{name}" }
+    written = "{true_mark(app, at)}{name}"
     label = labels.first_where(label => label.name.text == written) else panic("{written} is lost")
     expect label.total.number() == totals[at]
     expect label.total.style.reverse == (at == app.selected)
@@ -278,6 +299,30 @@ fn expect_true_street(app: App, screen: Screen, picture: Picture) {
   }
 }
 
+test "a place is crossed out once no lead is left in it, at any depth" {
+  var player = Player(1)
+  belemark = player.sees(player.keys_to(5) + "\r{back}").ledger().entries[5]
+  expect belemark.name == "Belemark" and belemark.mark == "✓"
+  hazelholt = player.sees("\r\r{back}").ledger().entries[0]
+  expect hazelholt.name == "Hazelholt" and hazelholt.mark == "✗"
+
+  screen = player.sees(back)
+  expect screen.ledger().entries.map(entry => copy entry.mark) == ["", "", "", "", "", "✗", ""]
+  expect screen.line(0).ends_with(" 9 days left")
+  expect_true_page(player.app, screen)
+}
+
+test "the way to the lost household keeps its ticks, and so does a wrong door" {
+  var player = Player(each(1, 2027))
+  for _ in 0..6 { _ = player.goes_right() }
+  wrong = if player.app.game.right_part() == 0 { 1 } else { 0 }
+  var screen = player.sees(player.keys_to(wrong) + "\r")
+  for _ in 0..7 {
+    expect screen.ledger().entries.any(entry => entry.is_selected and entry.mark == "✓")
+    screen = player.sees(back)
+  }
+}
+
 fn days_are_red(screen: Screen) -> Bool {
   color = screen.words(0, 0, screen.cells[0].size).last()?.style.color
   expect color == alarm.color() or color == paper.color()
@@ -341,10 +386,10 @@ test "the days are red just when the leads on the screens so far leave none to s
   var player = Player(u32(country), (80, 70)), rng = random.new(country)
   var screen = player.sees(""), way = List<Text>(), leads = Set<List<Text>>()
   while player.app.page is :search {
-    // A lead has no 0 and no tick, and goes by the names on the way to it.
+    // A lead has no 0 and no mark, and goes by the names on the way to it.
     entries = screen.ledger().entries
     for entry in entries {
-      if not entry.is_ticked and not entry.totals[..3].has(0) { leads.add(way + [entry.name]) }
+      if entry.mark == "" and not entry.totals[..3].has(0) { leads.add(way + [entry.name]) }
     }
 
     left = player.app.game.days_left()

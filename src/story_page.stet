@@ -15,8 +15,8 @@ pub fn briefing(app: App, columns: Size, rows: Size) -> Frame {
   households = country.total(everyone).with_commas()
   var sheet = story("ONE HOUSEHOLD IN MILLIONS", paper, [
     "This form has lost its address. Exactly one of {country.name}'s {households} households matches it. Deliver it before the count closes. You have {app.game.days_allowed} days in all.",
-    "Zooming into a place takes a day, and divides its totals among smaller places. It's six zooms to a street, and a day to knock on a door. Going back is free.",
-    "A 0 for any of the three facts rules a place out. Of the rest, try the one that's strong in all of them, and in the household's animal, which the almanac will help you guess.",
+    "Zooming into a place takes a day, and divides its totals among smaller places. It's six zooms to a street, and a day to knock on a door. Going back is free. A place that you've paid for shows ✓, or ✗ once nothing untried in it has all three facts.",
+    "A 0 for any of the three facts rules a place out. Of the rest, try the one that's strong in all of them and in the household's animal, which the almanac will help you guess.",
   ])
 
   sheet.put_frame(0, 0, form_card(app, "░▒▒░▒░░", smudged_address))

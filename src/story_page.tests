@@ -12,6 +12,7 @@ test "the briefing gives the days allowed and the households, and keeps the form
   households = country.total(everyone).with_commas()
   expect story.prose.contains("Exactly one of {country.name}'s {households} households matches it.")
   expect story.prose.contains("You have {allowed} days in all.")
+  expect story.prose.contains("shows ✓, or ✗ once nothing untried in it has all three facts.")
   expect story.prose.ends_with("the almanac will help you guess.")
   expect story.form[..5] == form_of(player.app)[..5]
   expect story.form[5..].join("").chars.all(char => "AnimalAddress ░▒".contains("{char}"))
