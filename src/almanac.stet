@@ -1,6 +1,6 @@
 // What the player can look up about which traits go together, counted from the national census.
 import ./census { Census }
-import ./household { Animal, Fact, everyone, form_facts }
+import ./household { Animal, Fact, everyone, usual_form }
 
 // How many times as common `fact` is among the households with `given` as among all households,
 // in tenths. It's 10 if the two have nothing to do with each other. Both have to occur.
@@ -21,7 +21,7 @@ pub data Entry { animal: Animal, lifts: List<Int> }
 pub fn entries(census: Census) -> List<Entry> {
   Animal.all.map(animal => Entry {
     animal,
-    lifts: form_facts.map(given => lift_in_tenths(census, :animal(animal), given)),
+    lifts: usual_form.facts().map(given => lift_in_tenths(census, :animal(animal), given)),
   })
 }
 

@@ -2,7 +2,7 @@
 import extra/tui { Frame, Style }
 import ./almanac
 import ./app { App }
-import ./household { Animal, form_facts }
+import ./household { Animal, usual_form }
 import ./paint { gray, hue, ink, night, paper, run }
 
 const heading_row = 5
@@ -22,7 +22,7 @@ pub fn draw(app: App, selected: Animal, columns: Size, rows: Size) -> Frame {
     ink(paper),
   )
   sheet.put(0, 3, "the facts that you can read. ×2.0 means twice as common as usual.", ink(paper))
-  for column, given in form_facts {
+  for column, given in usual_form.facts() {
     sheet.put(left_of(column), heading_row, "with {given.title()}", ink(hue(column), bold: true))
   }
 

@@ -3,7 +3,7 @@ import ./census { tally }
 import ./chart { Chart }
 import ./deadline
 import ./game { Address, Game, fewest_days, is_playable }
-import ./household { Animal, Fact, all_facts, form_facts, moored_beekeepers }
+import ./household { Animal, Fact, all_facts, usual_form }
 import ./place { Place }
 
 // The ledger has a column for each of the form's facts, and a spare one for any other.
@@ -12,7 +12,7 @@ pub type Column = Int where 0 <= it <= 3
 pub const spare_column: Column = 3
 
 const spare_facts: List<Fact> =
-  [Fact.household] + all_facts.filter(fact => not form_facts.has(fact))
+  [Fact.household] + all_facts.filter(fact => not usual_form.facts().has(fact))
 
 // The almanac holds the animal that's highlighted.
 pub type Page = briefing | search | almanac(Animal) | report
@@ -34,7 +34,7 @@ pub type App {
 }
   // Every game that's played meets the conditions under which `game.go_straight` wins.
   claim is_playable(@game.trail[0]) and @game.days_allowed >= fewest_days
-  claim tally(@game.trail[0].census.groups, moored_beekeepers) == 3
+  claim tally(@game.trail[0].census.groups, usual_form.kin()) == 3
 
   // Enter always has a place or a door to act on, unless nobody lives here.
   claim @selected < @game.parts.size or (@game.parts.is_empty() and @selected == 0)
@@ -65,7 +65,7 @@ fn chart_of(game: Game) -> Chart {
   shapes
 }
 
-pub fn App.columns(self) -> List<Fact> { form_facts[..] + [@spare_fact] }
+pub fn App.columns(self) -> List<Fact> { usual_form.facts()[..] + [@spare_fact] }
 
 pub fn App.tint(self) -> Fact { @columns()[@column] }
 
@@ -92,7 +92,7 @@ pub fn App.move_column(edit self, step: Int) {
 
 // Tints the map by a fact, which takes over the spare column unless it's on the form.
 pub fn App.choose_fact(edit self, fact: Fact) {
-  if form_facts.find(fact) is some(column) {
+  if usual_form.facts().find(fact) is some(column) {
     @column = column
   } else {
     (@column, @spare_fact) = (spare_column, fact)

@@ -16,7 +16,7 @@ test "any fact can tint the map" {
   var app = App(1)
   fact = each(all_facts)
   app.choose_fact(fact)
-  expect app.tint() == fact and app.columns()[..3] == form_facts
+  expect app.tint() == fact and app.columns()[..3] == usual_form.facts()
 }
 
 test "stepping through the spare facts goes both ways" {

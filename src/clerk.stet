@@ -3,7 +3,7 @@
 import ./almanac
 import ./desk { Desk, game_at }
 import ./game { Game, is_playable, matches_in }
-import ./household { Fact, form_facts }
+import ./household { Fact, usual_form }
 
 part clerk_proofs
 
@@ -18,7 +18,7 @@ pub fn search(edit desk: Desk) {
   claim if is_fresh(old game_at(desk)) { game_at(desk).outcome() is not :searching }
 
   animals = almanac.likely_animals(desk.almanac()).map(animal => Fact.animal(animal))
-  search_by(edit desk, form_facts[..] + animals)
+  search_by(edit desk, usual_form.facts()[..] + animals)
 }
 
 fn search_by(edit desk: Desk, facts: [Fact]) {
@@ -75,7 +75,7 @@ fn best_lead(desk: Desk, facts: [Fact]) -> Size? {
       }
     }
 
-    is_lead = form_facts.all(fact => desk.total(part, fact) > 0)
+    is_lead = usual_form.facts().all(fact => desk.total(part, fact) > 0)
     if is_lead and not desk.has_visited(part) { leads.push(part) }
   }
 

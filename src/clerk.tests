@@ -1,6 +1,6 @@
 import ./deadline { clerks_days, days_to_allow, usual_days }
 import ./game { Game }
-import ./household { lost_form }
+import ./household { usual_form }
 import ./place { Place }
 
 test "following the best lead delivers the form in time" (seed: Int) {
@@ -9,7 +9,7 @@ test "following the best lead delivers the form in time" (seed: Int) {
   var desk = Desk(Game(country, days_to_allow(days)))
   search(edit desk)
   game = desk.into_game()
-  expect game.outcome() is :delivered and game.here().total(lost_form) == 1
+  expect game.outcome() is :delivered and game.here().total(usual_form.query()) == 1
   expect game.visited.size == days and game.days_left() >= 1
 }
 
@@ -26,7 +26,7 @@ test "weighing the totals usually wins in the usual days, and only avoiding zero
   for seed in 0..200 {
     country = place.country(seed)
     if clerks_days(country) <= usual_days { with_animal += 1 }
-    if days_to_deliver(country, form_facts) <= usual_days { form_only += 1 }
+    if days_to_deliver(country, usual_form.facts()) <= usual_days { form_only += 1 }
     if days_to_deliver(country, []) <= usual_days { guessing += 1 }
   }
 

@@ -1,6 +1,6 @@
 // One search: where the player is, what they've paid to see, and how it ends.
 import ./census { tally }
-import ./household { Query, form_facts, lost_form, moored_beekeepers }
+import ./household { Query, usual_form }
 import ./place { Place, level_below }
 
 part game_proofs
@@ -51,7 +51,7 @@ pub type Game {
   // A door is knocked on, and never entered.
   claim every depth in 1..@trail.size { @trail[depth].level is not :door }
 
-pub spec fn matches_in(place: Place) -> Int { tally(place.census.groups, lost_form) }
+pub spec fn matches_in(place: Place) -> Int { tally(place.census.groups, usual_form.query()) }
 
 pub fn Game.new(take country: Place, days_allowed: Size) -> Game {
   claim result.trail == [country] and result.days_allowed == days_allowed
@@ -64,7 +64,7 @@ pub fn Game.new(take country: Place, days_allowed: Size) -> Game {
 fn leads_among(parts: [Place], address: Address) -> List<Address> {
   var leads = List<Address>()
   for at, part in parts {
-    if form_facts.all(fact => part.total(fact.query()) > 0) { leads.push(address + [at]) }
+    if usual_form.facts().all(fact => part.total(fact.query()) > 0) { leads.push(address + [at]) }
   }
 
   leads
@@ -136,7 +136,7 @@ pub fn Game.visit(edit self, part: Size) {
 
   chosen = @parts[part]
   if chosen.level is :door {
-    @is_delivered = chosen.total(lost_form) > 0
+    @is_delivered = chosen.total(usual_form.query()) > 0
   } else {
     @address.push(part)
     @parts = chosen.parts()
@@ -166,7 +166,7 @@ pub fn Game.right_part(self) -> Size? {
   claim (result is not none) == (matches_in(@trail[@address.size]) > 0)
   claim if result is some(part) { part < @parts.size and matches_in(@parts[part]) > 0 }
 
-  @parts.find_where(part => part.total(lost_form) > 0)
+  @parts.find_where(part => part.total(usual_form.query()) > 0)
 }
 
 // Six zooms to the street, and one knock.

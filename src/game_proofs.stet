@@ -25,8 +25,8 @@ pub proof fn only_one_door_matches(a: Game, a_door: Size, b: Game, b_door: Size)
 // houseboats.
 pub proof fn neighbors_are_together(game: Game, depth: Int) {
   require 0 <= depth <= game.address.size, matches_in(game.trail[game.address.size]) > 0
-  claim tally(game.trail[depth].census.groups, moored_beekeepers)
-    == tally(game.trail[0].census.groups, moored_beekeepers)
+  claim tally(game.trail[depth].census.groups, usual_form.kin())
+    == tally(game.trail[0].census.groups, usual_form.kin())
 
   if depth > 0 {
     neighbors_are_together(game, depth - 1)
@@ -74,7 +74,7 @@ proof fn same_turns(a: Game, b: Game, depth: Int) {
 }
 
 proof fn one_part_has_it(parts: [Place], i: Int, j: Int) {
-  require parts.sum(part => tally(part.census.groups, lost_form)) == 1
+  require parts.sum(part => tally(part.census.groups, usual_form.query())) == 1
   require 0 <= i < parts.size,
     0 <= j < parts.size,
     matches_in(parts[i]) > 0,

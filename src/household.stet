@@ -51,11 +51,15 @@ pub data Query {
 
 pub const everyone = Query {}
 
-// All that can be read on the lost form.
-pub const lost_form = Query { trade: :beekeeper, children: :three, home: :houseboat }
+// All that can be read on a lost form.
+pub data Form { trade: Trade, children: Children, home: Home }
 
-// The lost household and its neighbors.
-pub const moored_beekeepers = Query { trade: :beekeeper, home: :houseboat }
+pub const usual_form = Form { trade: :beekeeper, children: :three, home: :houseboat }
+
+pub fn Form.query(self) -> Query { Query { trade: @trade, children: @children, home: @home } }
+
+// The lost household and its neighbors, who have the same trade and home.
+pub fn Form.kin(self) -> Query { Query { trade: @trade, home: @home } }
 
 pub fn Query.matches(self, household: Household) -> Bool {
   (@trade is none or @trade == household.trade)
@@ -65,19 +69,28 @@ pub fn Query.matches(self, household: Household) -> Bool {
 }
 
 pub proof fn the_form_is_as_specified(household: Household) {
-  claim lost_form.matches(household)
+  claim usual_form.query().matches(household)
     == (household.trade is :beekeeper
       and household.children is :three
       and household.home is :houseboat)
-  claim moored_beekeepers.matches(household)
+  claim usual_form.kin().matches(household)
     == (household.trade is :beekeeper and household.home is :houseboat)
   claim everyone.matches(household)
+}
+
+pub proof fn a_form_asks_for_its_three_facts(form: Form, household: Household) {
+  claim form.query().matches(household)
+    == (household.trade == form.trade
+      and household.children == form.children
+      and household.home == form.home)
+  claim form.kin().matches(household)
+    == (household.trade == form.trade and household.home == form.home)
 }
 
 // One answer to one question, or just being a household. The map only shows totals of these.
 pub type Fact = trade(Trade) | children(Children) | home(Home) | animal(Animal) | household
 
-pub const form_facts: [Fact; 3] = [:trade(:beekeeper), :children(:three), :home(:houseboat)]
+pub fn Form.facts(self) -> [Fact; 3] { [:trade(@trade), :children(@children), :home(@home)] }
 
 // Every answer to every question.
 pub const all_facts: List<Fact> = Animal.all.map(animal => Fact.animal(animal))

@@ -16,7 +16,8 @@ test "the form matches the households that have all of its facts" {
     animal: each(:goose, :no_animal),
   }
 
-  expect lost_form.matches(household) == form_facts.all(fact => fact.query().matches(household))
+  expect usual_form.query().matches(household)
+    == usual_form.facts().all(fact => fact.query().matches(household))
 }
 
 test "a household is described in the form's words" {

@@ -1,7 +1,7 @@
 // Invents the census of a whole country, in which some traits tend to go together.
 import random { Rng }
 import ./census { Census, Group, tally }
-import ./household { Animal, Children, Home, Household, Trade, lost_form, moored_beekeepers }
+import ./household { Animal, Children, Home, Household, Trade, usual_form }
 
 // How much each of the form's three facts multiplies the chance of keeping one animal.
 data Liking { animal: Animal, trade: F64, children: F64, home: F64 }
@@ -12,7 +12,8 @@ const mild = (1.7, 2.2)
 const strong = (1.8, 2.7)
 
 pub fn invent(edit rng: Rng) -> Census {
-  claim tally(result.groups, lost_form) == 1 and tally(result.groups, moored_beekeepers) == 3
+  claim tally(result.groups, usual_form.query()) == 1
+    and tally(result.groups, usual_form.kin()) == 3
 
   population = F64(rng.between(2_200_000, 2_700_000))
   likings = invent_likings(edit rng)
@@ -34,7 +35,7 @@ pub fn is_moored_beekeeper(household: Household) -> Bool {
 
 // Returns the lost household, and two neighbors who differ from it only in their children.
 fn moored_neighbors(animal: Animal, edit rng: Rng) -> List<Group> {
-  claim tally(result, lost_form) == 1 and tally(result, moored_beekeepers) == 3
+  claim tally(result, usual_form.query()) == 1 and tally(result, usual_form.kin()) == 3
 
   lost = Household { trade: :beekeeper, children: :three, home: :houseboat, animal }
   fewer: Children = if rng.chance(0.5) { :zero } else { :one }

@@ -9,15 +9,15 @@ fn invented(seed: Int) -> Census {
 
 test "one household in millions matches the form" (seed: Int) {
   census = invented(seed)
-  expect census.total(everyone) > 2_000_000 and census.total(lost_form) == 1
+  expect census.total(everyone) > 2_000_000 and census.total(usual_form.query()) == 1
   expect all_facts.all(fact => census.total(fact.query()) > 10_000)
 }
 
 test "no two of the form's facts are enough to pick the household out" (seed: Int) {
   census = invented(seed)
-  expect census.total(Query { ..lost_form, trade: none }) > 1
-  expect census.total(Query { ..lost_form, children: none }) > 1
-  expect census.total(Query { ..lost_form, home: none }) > 1
+  expect census.total(Query { ..usual_form.query(), trade: none }) > 1
+  expect census.total(Query { ..usual_form.query(), children: none }) > 1
+  expect census.total(Query { ..usual_form.query(), home: none }) > 1
 }
 
 test "the almanac points to one animal, which is the lost household's" {
@@ -26,7 +26,7 @@ test "the almanac points to one animal, which is the lost household's" {
     census = invented(seed)
     [animal] =
       almanac.likely_animals(almanac.entries(census)) else panic("seed {seed} has no single answer")
-    expect census.total(Query { ..lost_form, animal }) == 1
+    expect census.total(Query { ..usual_form.query(), animal }) == 1
     seen.add(animal)
   }
 

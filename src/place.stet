@@ -2,7 +2,7 @@
 // looks inside, and its parts follow from its own seed and census alone.
 import random { Rng }
 import ./census { Census, tally }
-import ./household { Query, everyone, lost_form, moored_beekeepers }
+import ./household { Query, everyone, usual_form }
 import ./names
 import ./nation
 import ./settlement
@@ -38,8 +38,8 @@ table naming_style(level: Level) -> names.Style {
 pub data Place { name: Text, level: Level, seed: u64, census: Census }
 
 pub fn country(seed: Int) -> Place {
-  claim result.level is :country and tally(result.census.groups, lost_form) == 1
-  claim tally(result.census.groups, moored_beekeepers) == 3
+  claim result.level is :country and tally(result.census.groups, usual_form.query()) == 1
+  claim tally(result.census.groups, usual_form.kin()) == 3
 
   var rng = random.new(seed)
   census = nation.invent(edit rng)
@@ -64,8 +64,8 @@ pub fn Place.parts(self) -> List<Place> {
 
   // Down to its street, the other beekeepers on houseboats go wherever the lost household does.
   claim every part in result {
-    if part.level is not :door and tally(part.census.groups, lost_form) > 0 {
-      tally(part.census.groups, moored_beekeepers) == tally(@census.groups, moored_beekeepers)
+    if part.level is not :door and tally(part.census.groups, usual_form.query()) > 0 {
+      tally(part.census.groups, usual_form.kin()) == tally(@census.groups, usual_form.kin())
     }
   }
 

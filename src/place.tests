@@ -10,7 +10,7 @@ test "totals add up at every zoom, wherever one goes" (seed: Int, turns: [u8; 7]
   var place = country(seed)
   for turn in turns {
     parts = place.parts()
-    for asked in all_facts.map(fact => fact.query()) + [everyone, lost_form, query] {
+    for asked in all_facts.map(fact => fact.query()) + [everyone, usual_form.query(), query] {
       expect parts.sum(part => part.total(asked)) == place.total(asked)
     }
 
@@ -68,5 +68,5 @@ test "streets are neither empty nor endless" {
 test "the lost household's ward has no empty street" {
   var ward = country(24852)
   for part in [6, 1, 5, 1, 1] { ward = ward.parts()[part] }
-  expect ward.total(lost_form) == 1 and street_sizes(ward).all(size => size >= 10)
+  expect ward.total(usual_form.query()) == 1 and street_sizes(ward).all(size => size >= 10)
 }

@@ -3,7 +3,7 @@ import random
 import vectors { vec2 }
 import extra/tui { Color }
 import ./game { Game }
-import ./household { Animal, Children, Fact, Home, Query, Trade, form_facts, lost_form }
+import ./household { Animal, Children, Fact, Home, Query, Trade, usual_form }
 import ./place { Place }
 import ./player { Player, back }
 import ./screen { Ledger, Picture, Screen, Word, joined }
@@ -103,7 +103,7 @@ fn expect_true_page(app: App, screen: Screen) {
   }
 }
 
-fn facts_of(app: App) -> List<Fact> { form_facts[..] + [app.spare_fact] }
+fn facts_of(app: App) -> List<Fact> { usual_form.facts()[..] + [app.spare_fact] }
 
 fn totals_of(place: Place, facts: [Fact]) -> List<Int> {
   facts.map(fact => Int(place.total(fact.query())))
@@ -113,7 +113,7 @@ fn was_visited(app: App, part: Size) -> Bool { app.game.visited.has(app.game.add
 
 // This searches the paid places afresh, and doesn't use the game's list of leads.
 fn has_lead_left(app: App, place: Place, address: List<Size>) -> Bool {
-  if not app.game.visited.has(address) { return not totals_of(place, form_facts).has(0) }
+  if not app.game.visited.has(address) { return not totals_of(place, usual_form.facts()).has(0) }
   if place.level is :door { return false }
   for at, part in place.parts() {
     if has_lead_left(app, part, address + [at]) { return true }
@@ -128,7 +128,7 @@ fn true_mark(app: App, part: Size) -> Str {
   if place.level is :door or has_lead_left(app, place, app.game.address + [part]) { return "✓" }
 
   // Whatever the rule, a cross mustn't put the player off the right trail.
-  expect place.total(lost_form) == 0
+  expect place.total(usual_form.query()) == 0
   "✗"
 }
 

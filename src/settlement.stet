@@ -6,9 +6,7 @@
 // traits are common.
 import random { Rng }
 import ./census { Census, sends_all, tally }
-import ./household {
-  Animal, Children, Home, Household, Query, Trade, everyone, lost_form, moored_beekeepers,
-}
+import ./household { Animal, Children, Home, Household, Query, Trade, everyone, usual_form }
 import ./nation { is_moored_beekeeper }
 
 pub const part_count = 7
@@ -32,9 +30,9 @@ data Character {
 }
 
 pub spec fn keeps_neighbors_together(census: Census, rows: [List<Size>]) -> Bool {
-  if tally(census.groups, lost_form) > 0 {
+  if tally(census.groups, usual_form.query()) > 0 {
     any chosen in 0..part_count {
-      sends_all(census.groups, rows, moored_beekeepers, chosen, part_count)
+      sends_all(census.groups, rows, usual_form.kin(), chosen, part_count)
     }
   } else {
     true
@@ -65,7 +63,7 @@ fn invent_grounds(census: Census, edit rng: Rng) -> List<Ground> {
   water = parts_filled_by(census, Query { home: :houseboat })
   if meadows == 0 or water == 0 { return List.filled(part_count, Ground.both) }
 
-  is_on_trail = census.total(lost_form) > 0
+  is_on_trail = census.total(usual_form.query()) > 0
   lead_counts: List<Int> = if is_on_trail { [3, 3, 4] } else { [0, 0, 0, 0, 1] }
   lead_count = max(lead_counts[rng.below(lead_counts.size)], meadows + water - part_count)
   others: [Ground; 7] = [:meadows, :water, :meadows, :water, :neither, :meadows, :water]
@@ -159,8 +157,9 @@ fn keep_neighbors_together(edit rows: [List<Size>], census: Census, edit rng: Rn
   proved require rows.size == census.groups.size, every row in rows { row.size == part_count }
   claim keeps_neighbors_together(census, rows)
 
-  lost = census.groups.find_where(group => group.count > 0 and lost_form.matches(group.household))
-    else return
+  lost = census.groups.find_where(
+    group => group.count > 0 and usual_form.query().matches(group.household)
+  ) else return
   chosen = rng.weighted(rows[lost].map(weight => F64(weight))) else panic("the trail has leads")
   for at, group in census.groups {
     if is_moored_beekeeper(group.household) {

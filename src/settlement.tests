@@ -19,13 +19,14 @@ test "the parts are of about the same size" (seed: Int) {
 test "the lost household is in one of several leads, with its neighbors" (seed: Int) {
   leads = provinces(seed).filter(part => is_lead(part))
   expect 3 <= leads.size <= 4
-  home = leads.first_where(part => part.total(lost_form) == 1) else panic("it's in no lead")
-  expect home.total(Query { ..lost_form, children: none }) == 3
+  home =
+    leads.first_where(part => part.total(usual_form.query()) == 1) else panic("it's in no lead")
+  expect home.total(Query { ..usual_form.query(), children: none }) == 3
 }
 
 test "a wrong turn has one lead at most" (seed: Int) {
   var rng = random.new(seed)
-  for wrong in provinces(seed).filter(part => part.total(lost_form) == 0) {
+  for wrong in provinces(seed).filter(part => part.total(usual_form.query()) == 0) {
     parts = wrong.share_out(part_count, weights(wrong, edit rng), edit rng)
     expect parts.count(part => is_lead(part)) <= 1
   }

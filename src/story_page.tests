@@ -1,4 +1,4 @@
-import ./household { Animal, Query, lost_form }
+import ./household { Animal, Query, usual_form }
 import ./player { Player, back }
 
 // The clerk needs 7, 11 and 16 days in these, so they allow 11, 12 and 17.
@@ -27,7 +27,7 @@ fn form_of(app: App) -> List<Text> {
   var place = copy app.game.country(), names = List<Text>()
   heading = "CENSUS OF {place.name.upper_ascii()}"
   while place.level is not :door {
-    place = place.parts().filter(part => part.total(lost_form) == 1)[0]
+    place = place.parts().filter(part => part.total(usual_form.query()) == 1)[0]
     names.insert(0, place.name)
   }
 

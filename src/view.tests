@@ -1,5 +1,5 @@
 import ./almanac
-import ./household { all_facts, form_facts }
+import ./household { all_facts, usual_form }
 import ./player { Player, back, down, right, up }
 import ./street
 
@@ -115,7 +115,7 @@ test "the almanac is free, and has each animal's three figures" {
   var player = Player()
   screen = player.types("a")
   for fact in all_facts[..6] {
-    figures = form_facts.map(given => {
+    figures = usual_form.facts().map(given => {
       tenths = almanac.lift_in_tenths(player.app.game.country().census, fact, given)
       "×{(F64(tenths) / 10.0).to_fixed(1)}"
     })
@@ -125,7 +125,7 @@ test "the almanac is free, and has each animal's three figures" {
       .any(line => line.replace("━", "").words().list().join(" ").starts_with(row))
   }
 
-  expect player.types(back).contains("11 days left") and player.app.tint() == form_facts[0]
+  expect player.types(back).contains("11 days left") and player.app.tint() == usual_form.facts()[0]
 }
 
 test "the almanac can tint the map by any animal" {
