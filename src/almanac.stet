@@ -1,6 +1,6 @@
 // What the player can look up about which traits go together, counted from the national census.
 import ./census { Census }
-import ./household { Animal, Fact, everyone, usual_form }
+import ./household { Animal, Fact, Form, everyone }
 
 // How many times as common `fact` is among the households with `given` as among all households,
 // in tenths. It's 10 if the two have nothing to do with each other. Both have to occur.
@@ -17,11 +17,11 @@ pub fn lift_in_tenths(census: Census, fact: Fact, given: Fact) -> Int {
 // An animal's lift with each of the form's facts.
 pub data Entry { animal: Animal, lifts: List<Int> }
 
-// All that the almanac says.
-pub fn entries(census: Census) -> List<Entry> {
+// All that the almanac says about a form.
+pub fn entries(census: Census, form: Form) -> List<Entry> {
   Animal.all.map(animal => Entry {
     animal,
-    lifts: usual_form.facts().map(given => lift_in_tenths(census, :animal(animal), given)),
+    lifts: form.facts().map(given => lift_in_tenths(census, :animal(animal), given)),
   })
 }
 

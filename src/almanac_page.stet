@@ -26,7 +26,7 @@ pub fn draw(app: App, selected: Animal, columns: Size, rows: Size) -> Frame {
     sheet.put(left_of(column), heading_row, "with {given.title()}", ink(hue(column), bold: true))
   }
 
-  for entry in almanac.entries(app.game.country().census) {
+  for entry in almanac.entries(app.game.country().census, usual_form) {
     draw_entry(edit sheet, entry, entry.animal == selected)
   }
 

@@ -4,7 +4,7 @@
 import ./almanac
 import ./census { tally }
 import ./game { Game }
-import ./household { Fact }
+import ./household { Fact, usual_form }
 
 pub unique type Desk { game: Game }
 
@@ -31,7 +31,9 @@ pub fn Desk.total(self, part: Size, fact: Fact) -> Size {
 
 pub fn Desk.has_visited(self, part: Size) -> Bool { @game.has_visited(part) }
 
-pub fn Desk.almanac(self) -> List<almanac.Entry> { almanac.entries(@game.country().census) }
+pub fn Desk.almanac(self) -> List<almanac.Entry> {
+  almanac.entries(@game.country().census, usual_form)
+}
 
 pub fn Desk.visit(edit self, part: Size) {
   require part < @part_count()

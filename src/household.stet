@@ -61,6 +61,15 @@ pub fn Form.query(self) -> Query { Query { trade: @trade, children: @children, h
 // The lost household and its neighbors, who have the same trade and home.
 pub fn Form.kin(self) -> Query { Query { trade: @trade, home: @home } }
 
+// No two of the forms have a trade, a number of children or a home in common.
+pub spec fn are_distinct(forms: [Form]) -> Bool {
+  every i, a in forms {
+    every j, b in forms {
+      i == j or (a.trade != b.trade and a.children != b.children and a.home != b.home)
+    }
+  }
+}
+
 pub fn Query.matches(self, household: Household) -> Bool {
   (@trade is none or @trade == household.trade)
     and (@children is none or @children == household.children)
@@ -127,3 +136,15 @@ pub fn Fact.heading(self) -> Str {
     :household => "homes"
   }
 }
+
+pub fn Fact.per_mille(self) -> Int {
+  match self {
+    :trade(trade) => trade.per_mille
+    :children(children) => children.per_mille
+    :home(home) => home.per_mille
+    :animal(animal) => animal.per_mille
+    :household => 1_000
+  }
+}
+
+pub fn Fact.is_on(self, forms: [Form]) -> Bool { forms.any(form => form.facts().has(self)) }

@@ -42,7 +42,7 @@ pub fn country(seed: Int) -> Place {
   claim tally(result.census.groups, usual_form.kin()) == 3
 
   var rng = random.new(seed)
-  census = nation.invent(edit rng)
+  census = nation.invent([usual_form], edit rng)
   Place { name: names.invent(:land, 1, "", edit rng)[0], level: :country, seed: rng.next(), census }
 }
 

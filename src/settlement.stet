@@ -7,7 +7,6 @@
 import random { Rng }
 import ./census { Census, sends_all, tally }
 import ./household { Animal, Children, Home, Household, Query, Trade, everyone, usual_form }
-import ./nation { is_moored_beekeeper }
 
 pub const part_count = 7
 
@@ -162,7 +161,7 @@ fn keep_neighbors_together(edit rows: [List<Size>], census: Census, edit rng: Rn
   ) else return
   chosen = rng.weighted(rows[lost].map(weight => F64(weight))) else panic("the trail has leads")
   for at, group in census.groups {
-    if is_moored_beekeeper(group.household) {
+    if usual_form.kin().matches(group.household) {
       rows[at] = List.filled_by(part_count, column => Size(if column == chosen { 1 } else { 0 }))
     }
   }

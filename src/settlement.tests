@@ -1,9 +1,10 @@
 import random
 import ./census { Group }
+import ./nation
 
 fn provinces(seed: Int) -> List<Census> {
   var rng = random.new(seed)
-  whole = nation.invent(edit rng)
+  whole = nation.invent([usual_form], edit rng)
   whole.share_out(part_count, weights(whole, edit rng), edit rng)
 }
 
