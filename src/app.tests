@@ -29,7 +29,14 @@ test "stepping through the spare facts goes both ways" {
 
 // Chance could leave a street empty, though a survey of 100 countries found none.
 test "a street where nobody lives can be shown, and takes no days" {
-  empty = Place { name: "Ghost Lane", level: :street, seed: 0, census: Census { groups: [] } }
+  empty = Place {
+    name: "Ghost Lane",
+    level: :street,
+    seed: 0,
+    census: Census { groups: [] },
+    forms: [usual_form],
+  }
+
   var app = App { ..App(1), game: Game(empty, 11) }
   app.move_selection(1)
   app.visit_selected()
@@ -40,7 +47,7 @@ test "a street where nobody lives can be shown, and takes no days" {
 test "a street of one household is described in the singular" {
   household = Household { trade: :farmer, children: :one, home: :cottage, animal: :cat }
   census = Census { groups: [Group { household, count: 1 }] }
-  ward = Place { name: "Inkworth", level: :ward, seed: 0, census }
+  ward = Place { name: "Inkworth", level: :ward, seed: 0, census, forms: [usual_form] }
   var app = App { ..App(1), game: Game(ward, 11) }
   street = app.game.parts.find_where(part => part.total(everyone) == 1) else panic("it has one")
   app.move_selection(street)

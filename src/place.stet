@@ -2,7 +2,7 @@
 // looks inside, and its parts follow from its own seed and census alone.
 import random { Rng }
 import ./census { Census, tally }
-import ./household { Query, everyone, usual_form }
+import ./household { Form, Query, are_distinct, everyone, usual_form }
 import ./names
 import ./nation
 import ./settlement
@@ -35,15 +35,45 @@ table naming_style(level: Level) -> names.Style {
   :street or :door                         => :street
 }
 
-pub data Place { name: Text, level: Level, seed: u64, census: Census }
+// The lost households live in one county, on different streets.
+table spread_among(level: Level) -> settlement.Spread {
+  :province or :county => :together
+  :street              => :apart
+  else                 => :free
+}
 
+// `forms` are those that were lost in the whole country, wherever their households live.
+pub data Place { name: Text, level: Level, seed: u64, census: Census, forms: List<Form> }
+
+// The country of a plain game.
 pub fn country(seed: Int) -> Place {
-  claim result.level is :country and tally(result.census.groups, usual_form.query()) == 1
-  claim tally(result.census.groups, usual_form.kin()) == 3
+  claim result.forms == [usual_form] and is_whole_country(result)
 
   var rng = random.new(seed)
-  census = nation.invent([usual_form], edit rng)
-  Place { name: names.invent(:land, 1, "", edit rng)[0], level: :country, seed: rng.next(), census }
+  invent_country([usual_form], edit rng)
+}
+
+pub fn postbag_country(seed: Int) -> Place {
+  claim result.forms.size == 3 and result.forms[0] == usual_form and is_whole_country(result)
+
+  var rng = random.stream(seed, 1)
+  invent_country(nation.invent_postbag(edit rng), edit rng)
+}
+
+// Each form matches one household, and two others have its trade and its home.
+pub spec fn is_whole_country(place: Place) -> Bool {
+  place.level is :country and are_distinct(place.forms) and every form in place.forms {
+    tally(place.census.groups, form.query()) == 1 and tally(place.census.groups, form.kin()) == 3
+  }
+}
+
+fn invent_country(take forms: List<Form>, edit rng: Rng) -> Place {
+  proved require are_distinct(forms)
+  claim result.forms == old forms and is_whole_country(result)
+
+  census = nation.invent(forms, edit rng)
+  name = names.invent(:land, 1, "", edit rng)[0]
+  Place { name, level: :country, seed: rng.next(), census, forms }
 }
 
 pub fn Place.total(self, query: Query) -> Size { @census.total(query) }
@@ -55,17 +85,21 @@ pub fn Place.parts(self) -> List<Place> {
     result.sum(part => tally(part.census.groups, query)) == tally(@census.groups, query)
   }
 
-  claim every part in result { part.level == level_below(@level) }
+  claim every part in result { part.level == level_below(@level) and part.forms == @forms }
 
   // One household lives behind each door.
   claim every part in result {
     if part.level is :door { tally(part.census.groups, everyone) == 1 }
   }
 
-  // Down to its street, the other beekeepers on houseboats go wherever the lost household does.
-  claim every part in result {
-    if part.level is not :door and tally(part.census.groups, usual_form.query()) > 0 {
-      tally(part.census.groups, usual_form.kin()) == tally(@census.groups, usual_form.kin())
+  // Down to its street, a lost household's kin go wherever it does.
+  claim if are_distinct(@forms) {
+    every form in @forms {
+      every part in result {
+        if part.level is not :door and tally(part.census.groups, form.query()) > 0 {
+          tally(part.census.groups, form.kin()) == tally(@census.groups, form.kin())
+        }
+      }
     }
   }
 
@@ -74,7 +108,8 @@ pub fn Place.parts(self) -> List<Place> {
   censuses = if level is :door {
     @census.one_by_one(edit rng)
   } else {
-    @census.share_out(settlement.part_count, settlement.weights(@census, edit rng), edit rng)
+    weights = settlement.weights(@census, @forms, spread_among(level), edit rng)
+    @census.share_out(settlement.part_count, weights, edit rng)
   }
 
   part_names = name_parts(level, censuses.size, @name, edit rng)
@@ -85,7 +120,7 @@ pub fn Place.parts(self) -> List<Place> {
         == censuses[..at].sum(done => tally(done.groups, query))
     }
 
-    parts.push(Place { name: part_names[at], level, seed: rng.next(), census })
+    parts.push(Place { name: part_names[at], level, seed: rng.next(), census, forms: @forms })
   }
 
   parts

@@ -2,15 +2,28 @@
 // change a total, but they're what makes the totals worth reading.
 //
 // Each part has a pull on each fact, and a household is drawn to it by the product of the pulls on
-// its own facts. That goes for the lost household too, so it's likeliest to be where all of its
+// its own facts. That goes for a lost household too, so it's likeliest to be where all of its
 // traits are common.
 import random { Rng }
 import ./census { Census, sends_all, tally }
-import ./household { Animal, Children, Home, Household, Query, Trade, everyone, usual_form }
+import ./household {
+  Animal, Children, Fact, Form, Home, Household, Query, Trade, are_distinct, everyone,
+}
 
 pub const part_count = 7
 
-// Bees need meadows and houseboats need water. A part that has both is a lead.
+// Whether the lost households in a place all go to one of its parts, each to a different one, or
+// wherever their own traits take them.
+pub type Spread = together | apart | free
+
+pub table may_go(spread: Spread, is_same_part: Bool) -> Bool {
+  :together | false => false
+  :apart    | true  => false
+  _         | _     => true
+}
+
+// Bees need meadows and houseboats need water. A part that has both is a lead. Each other form's
+// trade and home have grounds of their own, which go by the same names.
 table Ground | has_meadows: Bool | has_water: Bool {
   both       | true              | true
   meadows    | true              | false
@@ -18,9 +31,10 @@ table Ground | has_meadows: Bool | has_water: Bool {
   neither    | false             | false
 }
 
-// What one part is like. Each list has a pull for each answer to one question.
+// What one part is like. It has a ground for each form, and a pull for each answer to each
+// question.
 data Character {
-  ground: Ground,
+  grounds: List<Ground>,
   size: F64,
   trades: List<F64>,
   children: List<F64>,
@@ -28,41 +42,53 @@ data Character {
   animals: List<F64>,
 }
 
-pub spec fn keeps_neighbors_together(census: Census, rows: [List<Size>]) -> Bool {
-  if tally(census.groups, usual_form.query()) > 0 {
-    any chosen in 0..part_count {
-      sends_all(census.groups, rows, usual_form.kin(), chosen, part_count)
+pub spec fn keeps_neighbors_together(census: Census, forms: [Form], rows: [List<Size>]) -> Bool {
+  every form in forms {
+    if tally(census.groups, form.query()) > 0 {
+      any chosen in 0..part_count {
+        sends_all(census.groups, rows, form.kin(), chosen, part_count)
+      }
     }
-  } else {
-    true
   }
 }
 
 // Returns a row for each of the census's groups, with a weight for each part.
-pub fn weights(census: Census, edit rng: Rng) -> List<List<Size>> {
-  claim keeps_neighbors_together(census, result)
+pub fn weights(census: Census, forms: [Form], spread: Spread, edit rng: Rng) -> List<List<Size>> {
+  claim if are_distinct(forms) { keeps_neighbors_together(census, forms, result) }
 
-  grounds = invent_grounds(census, edit rng)
-  characters = grounds.map(ground => invent_character(ground, edit rng))
-  var rows = census.groups.map(group => characters.map(part => part.pull_on(group.household)))
+  // Households that go together need a part that's a lead for all of them.
+  grounds = if spread is :together {
+    List.filled(forms.size, invent_grounds(census, forms[0], edit rng))
+  } else {
+    forms.map(form => invent_grounds(census, form, edit rng))
+  }
+
+  characters = List.filled_by(part_count, part => {
+    invent_character(grounds.map(own => own[part]), forms, edit rng)
+  })
+
+  var rows =
+    census.groups.map(group => { characters.map(part => part.pull_on(group.household, forms)) })
+
   even_out(edit rows, census, characters)
 
   var whole_rows = rows.map(row => row.map(share => whole_weight(share)))
-  keep_neighbors_together(edit whole_rows, census, edit rng)
+  lost_rows = forms.map(form => lost_row(whole_rows, census, form))
+  keep_neighbors_together(edit whole_rows, census, forms, choose_parts(lost_rows, spread, edit rng))
   whole_rows
 }
 
 // On the right trail there are always several leads to choose from. Off it there are few, so that
 // a wrong turn soon shows itself.
-fn invent_grounds(census: Census, edit rng: Rng) -> List<Ground> {
+fn invent_grounds(census: Census, form: Form, edit rng: Rng) -> List<Ground> {
   // Without bees or without boats there's nothing to keep apart. Crowding the rest into half of the
   // parts at every zoom would end in wards where everyone keeps bees, and half the streets are
   // empty.
-  meadows = parts_filled_by(census, Query { trade: :beekeeper })
-  water = parts_filled_by(census, Query { home: :houseboat })
+  meadows = parts_filled_by(census, Query { trade: form.trade })
+  water = parts_filled_by(census, Query { home: form.home })
   if meadows == 0 or water == 0 { return List.filled(part_count, Ground.both) }
 
-  is_on_trail = census.total(usual_form.query()) > 0
+  is_on_trail = census.total(form.query()) > 0
   lead_counts: List<Int> = if is_on_trail { [3, 3, 4] } else { [0, 0, 0, 0, 1] }
   lead_count = max(lead_counts[rng.below(lead_counts.size)], meadows + water - part_count)
   others: [Ground; 7] = [:meadows, :water, :meadows, :water, :neither, :meadows, :water]
@@ -89,26 +115,28 @@ fn parts_filled_by(census: Census, query: Query) -> Size {
 }
 
 // Animals cluster most of all, which rewards the player who works out the smudged line.
-fn invent_character(ground: Ground, edit rng: Rng) -> Character {
+fn invent_character(take grounds: List<Ground>, forms: [Form], edit rng: Rng) -> Character {
   Character {
-    ground,
+    grounds,
     size: 0.9 + 0.2 * rng.float(),
-    trades: Trade.all.map(trade => invent_pull(trade.per_mille, edit rng)),
-    children: Children.all.map(children => invent_pull(children.per_mille, edit rng)),
-    homes: Home.all.map(home => invent_pull(home.per_mille, edit rng)),
-    animals: Animal.all.map(animal => invent_pull(animal.per_mille, edit rng).pow(1.4)),
+    trades: Trade.all.map(trade => invent_pull(:trade(trade), forms, edit rng)),
+    children: Children.all.map(children => invent_pull(:children(children), forms, edit rng)),
+    homes: Home.all.map(home => invent_pull(:home(home), forms, edit rng)),
+    animals: Animal.all.map(animal => invent_pull(:animal(animal), forms, edit rng).pow(1.4)),
   }
 }
 
-// Rare traits cluster, and common ones are spread more evenly.
-fn invent_pull(per_mille: Int, edit rng: Rng) -> F64 {
-  reach = if per_mille < 100 { 0.9 } else { 0.25 }
+// Rare traits cluster, and common ones are spread more evenly. Whatever is on a form is rare.
+fn invent_pull(fact: Fact, forms: [Form], edit rng: Rng) -> F64 {
+  reach = if fact.per_mille() < 100 or fact.is_on(forms) { 0.9 } else { 0.25 }
   (1.0 + reach * rng.float()).powi(4)
 }
 
-fn Character.pull_on(self, household: Household) -> F64 {
-  if household.trade is :beekeeper and not @ground.has_meadows { return 0.0 }
-  if household.home is :houseboat and not @ground.has_water { return 0.0 }
+fn Character.pull_on(self, household: Household, forms: [Form]) -> F64 {
+  for at, form in forms {
+    if household.trade == form.trade and not @grounds[at].has_meadows { return 0.0 }
+    if household.home == form.home and not @grounds[at].has_water { return 0.0 }
+  }
 
   @trades[Int(household.trade)] * @children[Int(household.children)] * @homes[Int(household.home)]
     * @animals[Int(household.animal)]
@@ -150,19 +178,67 @@ fn whole_weight(share: F64) -> Size {
   (share * 1.0e6).ceil().to_int(0, 1_000_000) else panic("a share is between 0 and 1")
 }
 
-// The other beekeepers on houseboats go wherever the lost household does. On their own, each would
-// lay a false trail that couldn't be told from the true one until its last day.
-fn keep_neighbors_together(edit rows: [List<Size>], census: Census, edit rng: Rng) {
-  proved require rows.size == census.groups.size, every row in rows { row.size == part_count }
-  claim keeps_neighbors_together(census, rows)
+// The weights of a form's household, if it lives in this place.
+fn lost_row(rows: [List<Size>], census: Census, form: Form) -> List<Size>? {
+  claim (result is not none) == (tally(census.groups, form.query()) > 0)
 
-  lost = census.groups.find_where(
-    group => group.count > 0 and usual_form.query().matches(group.household)
-  ) else return
-  chosen = rng.weighted(rows[lost].map(weight => F64(weight))) else panic("the trail has leads")
+  at = try census.groups.find_where(group => {
+    group.count > 0 and form.query().matches(group.household)
+  })
+
+  copy rows[at]
+}
+
+// Chooses a part for each lost household that lives in this place.
+fn choose_parts(lost_rows: [List<Size>?], spread: Spread, edit rng: Rng) -> List<Size?> {
+  claim result.size == lost_rows.size
+  claim every at, chosen in result {
+    if chosen is some(part) { part < part_count } else { lost_rows[at] is none }
+  }
+
+  var chosen = List<Size?>()
+  for at, row in lost_rows {
+    if row is none {
+      chosen.push(none)
+      continue
+    }
+
+    open = List
+      .filled_by(part_count, part => Size(part))
+      .filter(part => chosen.all(other => other is none or may_go(spread, other == part)))
+    party = if spread is :together { lost_rows } else { lost_rows[at..at + 1] }
+    chances = open.map(part => chance_of(part, party))
+
+    // The trail has three leads or more, so one is left even if the other households took two.
+    chosen.push(open[rng.weighted(chances) else panic("the trail has leads")])
+  }
+
+  chosen
+}
+
+// How likely these households are to go to a part all together, beside the other parts.
+fn chance_of(part: Size, rows: [List<Size>?]) -> F64 {
+  var chance = 1.0
+  for row in rows {
+    if row is some(weights) { chance *= F64(weights[part]) }
+  }
+
+  chance
+}
+
+// The other beekeepers on houseboats go wherever the lost household does, and so do the kin of each
+// other form's. On their own, each would lay a false trail that couldn't be told from the true one
+// until its last day.
+fn keep_neighbors_together(
+  edit rows: [List<Size>],
+  census: Census,
+  forms: [Form],
+  chosen: [Size?],
+) {
   for at, group in census.groups {
-    if usual_form.kin().matches(group.household) {
-      rows[at] = List.filled_by(part_count, column => Size(if column == chosen { 1 } else { 0 }))
+    form = forms.find_where(form => form.kin().matches(group.household)) else continue
+    if chosen[form] is some(part) {
+      rows[at] = List.filled_by(part_count, column => Size(if column == part { 1 } else { 0 }))
     }
   }
 }

@@ -1,11 +1,12 @@
 import random
 import ./census { Group }
+import ./household { usual_form }
 import ./nation
 
 fn provinces(seed: Int) -> List<Census> {
   var rng = random.new(seed)
   whole = nation.invent([usual_form], edit rng)
-  whole.share_out(part_count, weights(whole, edit rng), edit rng)
+  whole.share_out(part_count, weights(whole, [usual_form], :free, edit rng), edit rng)
 }
 
 fn is_lead(part: Census) -> Bool {
@@ -28,7 +29,7 @@ test "the lost household is in one of several leads, with its neighbors" (seed: 
 test "a wrong turn has one lead at most" (seed: Int) {
   var rng = random.new(seed)
   for wrong in provinces(seed).filter(part => part.total(usual_form.query()) == 0) {
-    parts = wrong.share_out(part_count, weights(wrong, edit rng), edit rng)
+    parts = wrong.share_out(part_count, weights(wrong, [usual_form], :free, edit rng), edit rng)
     expect parts.count(part => is_lead(part)) <= 1
   }
 }
@@ -52,7 +53,7 @@ test "however common bees and boats are, the parts are of a size, with the usual
     for boats in 1..=100 - bees by 2 {
       var rng = random.new(100 * bees + boats)
       whole = place_with(bees, boats, lost)
-      parts = whole.share_out(part_count, weights(whole, edit rng), edit rng)
+      parts = whole.share_out(part_count, weights(whole, [usual_form], :free, edit rng), edit rng)
       sizes = parts.map(part => part.total(everyone))
       expect sizes.all(a => sizes.all(b => a < 2 * b))
 
