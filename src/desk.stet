@@ -5,6 +5,7 @@ import ./almanac
 import ./census { tally }
 import ./game { Game }
 import ./household { Fact, usual_form }
+import ./place { Level, level_below }
 
 pub unique type Desk { game: Game }
 
@@ -18,7 +19,8 @@ pub fn Desk.into_game(take self) -> Game { @game }
 
 pub fn Desk.is_searching(self) -> Bool { @game.outcome() is :searching }
 
-pub fn Desk.can_zoom_out(self) -> Bool { not @game.address.is_empty() }
+// What kind of parts are on the map.
+pub fn Desk.part_level(self) -> Level { level_below(@game.here().level) }
 
 pub fn Desk.part_count(self) -> Size { @game.parts.size }
 
@@ -28,8 +30,6 @@ pub fn Desk.total(self, part: Size, fact: Fact) -> Size {
 
   @game.parts[part].total(fact.query())
 }
-
-pub fn Desk.has_visited(self, part: Size) -> Bool { @game.has_visited(part) }
 
 pub fn Desk.almanac(self) -> List<almanac.Entry> {
   almanac.entries(@game.country().census, usual_form)
