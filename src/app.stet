@@ -41,11 +41,11 @@ pub type App {
 
 pub fn App.new(country_number: u32) -> App {
   claim result.game.visited.is_empty() and result.game.days_allowed > result.clerks_days
-  claim result.page is :briefing and not result.game.is_delivered
+  claim result.page is :briefing and not result.game.is_won()
 
   // The clerk has delivered the form in this very country, and the days follow from that search.
   spec trial = deadline.clerks_game(result.game.trail[0])
-  claim trial.is_delivered and result.clerks_days == trial.visited.size
+  claim trial.is_won() and result.clerks_days == trial.visited.size
   claim result.game.days_allowed == max(11, trial.visited.size + 1)
 
   country = place.country(country_number)
@@ -79,7 +79,7 @@ pub fn App.selected_part(self) -> read Place? { @game.parts.get(@selected) }
 
 // What goes before the name of a part that's been paid for.
 pub fn App.mark(self, part: Size) -> Str {
-  if @game.is_exhausted(part) { "✗" } else if @game.has_visited(part) { "✓" } else { "" }
+  if @game.is_exhausted(part, 0) { "✗" } else if @game.has_visited(part) { "✓" } else { "" }
 }
 
 pub fn App.move_selection(edit self, step: Int) {

@@ -26,7 +26,8 @@ fn search_by(edit desk: Desk, facts: [Fact]) {
   claim game_at(desk).trail[0] == before.trail[0]
     and game_at(desk).days_allowed == before.days_allowed
   claim if game_at(desk).outcome() is :searching {
-    game_at(desk).trail == before.trail and matches_in(before.trail[before.address.size]) == 0
+    game_at(desk).trail == before.trail
+      and matches_in(before.trail[before.address.size], usual_form) == 0
   }
 
   decreases 7 - game_at(desk).trail[game_at(desk).address.size].level.depth
@@ -47,7 +48,7 @@ fn leads_in_order(desk: Desk, facts: [Fact]) -> List<Size> {
 
   // The lost household's part is never passed over.
   claim every at, part in game.parts {
-    if matches_in(part) > 0 { result.has(at) }
+    if matches_in(part, usual_form) > 0 { result.has(at) }
   }
 
   var leads = List<Size>()

@@ -14,7 +14,7 @@ const no_deadline = Size.largest()
 pub fn clerks_game(country: Place) -> Game {
   claim terminates
   claim result.trail[0] == country
-  claim if is_playable(country) { result.is_delivered }
+  claim if is_playable(country) { result.is_won() }
 
   // Every day in it was spent by the clerk, and not by someone who knows the address.
   claim never uses game.Game.visit except [clerk.search]

@@ -1,6 +1,6 @@
 // One search: where the player is, what they've paid to see, and how it ends.
 import ./census { tally }
-import ./household { Query, usual_form }
+import ./household { Form, Query, are_distinct }
 import ./place { Place, level_below }
 
 part game_proofs
@@ -10,6 +10,10 @@ pub type Address = List<Size>
 
 pub type Outcome = searching | delivered | count_closed
 
+// A place or a door that has been on the map with all of a form's facts, and hasn't been visited.
+// Here and below, a form goes by its position in the country's list.
+data Lead { form: Size, address: Address }
+
 pub type Game {
   // The country, and then each place on the way down to the one that's on the map.
   pub readonly trail: List<Place>,
@@ -18,12 +22,13 @@ pub type Game {
   pub readonly parts: List<Place>,
   // The places that were zoomed into and the doors that were knocked on. Each took a day.
   pub readonly visited: List<Address> = [],
-  // The places and doors that have been on the map with all of the form's facts, and not visited.
-  leads: List<Address>,
+  leads: List<Lead>,
   pub readonly days_allowed: Size,
-  pub readonly is_delivered: Bool = false,
+  // The day on which each form was delivered.
+  pub readonly delivery_days: List<Size?>,
 }
   claim @trail.size == @address.size + 1
+  claim @delivery_days.size == @trail[0].forms.size
   claim @visited.size <= @days_allowed
 
   // Nothing is paid for twice, and nothing is reached without paying for each place on the way.
@@ -51,20 +56,30 @@ pub type Game {
   // A door is knocked on, and never entered.
   claim every depth in 1..@trail.size { @trail[depth].level is not :door }
 
-pub spec fn matches_in(place: Place) -> Int { tally(place.census.groups, usual_form.query()) }
+pub spec fn matches_in(place: Place, form: Form) -> Int { tally(place.census.groups, form.query()) }
 
 pub fn Game.new(take country: Place, days_allowed: Size) -> Game {
   claim result.trail == [country] and result.days_allowed == days_allowed
-  claim result.visited.is_empty() and not result.is_delivered
+  claim result.visited.is_empty() and result.delivery_days.all(day => day is none)
 
   parts = country.parts()
-  Game { leads: leads_among(parts, []), parts, trail: [country], days_allowed }
+  Game {
+    leads: leads_among(parts, [], country.forms),
+    parts,
+    delivery_days: List.filled(country.forms.size, none),
+    trail: [country],
+    days_allowed,
+  }
 }
 
-fn leads_among(parts: [Place], address: Address) -> List<Address> {
-  var leads = List<Address>()
+fn leads_among(parts: [Place], address: Address, forms: [Form]) -> List<Lead> {
+  var leads = List<Lead>()
   for at, part in parts {
-    if usual_form.facts().all(fact => part.total(fact.query()) > 0) { leads.push(address + [at]) }
+    for form in 0..forms.size {
+      if forms[form].facts().all(fact => part.total(fact.query()) > 0) {
+        leads.push(Lead { form, address: address + [at] })
+      }
+    }
   }
 
   leads
@@ -72,30 +87,45 @@ fn leads_among(parts: [Place], address: Address) -> List<Address> {
 
 pub fn Game.country(self) -> read Place { @trail[0] }
 
+pub fn Game.forms(self) -> [Form] { @trail[0].forms }
+
 pub fn Game.here(self) -> read Place { @trail[@address.size] }
 
 pub fn Game.days_left(self) -> Size { @days_allowed - @visited.size }
 
-// Whether a day would be left over if the nearest lead were the right one. The way back to a lead
-// is free. This only goes by totals that have been shown, so it gives nothing away.
+// Whether a day would be left over if each undelivered form's nearest lead were the right one. The
+// way back to a lead is free. This only goes by totals that have been shown, so it gives nothing
+// away.
 pub fn Game.has_days_to_spare(self) -> Bool {
-  @leads.any(lead => @days_left() > fewest_days + 1 - lead.size)
+  var needed = 0
+  for form in 0..@forms().size {
+    if @is_delivered(form) { continue }
+    leads = @leads.filter(lead => lead.form == form)
+    needed += leads.map(lead => fewest_days + 1 - lead.address.size).min() else return false
+  }
+
+  @days_left() > needed
 }
 
+pub fn Game.is_delivered(self, form: Size) -> Bool { @delivery_days[form] is not none }
+
+pub fn Game.is_won(self) -> Bool { @delivery_days.all(day => day is not none) }
+
 pub fn Game.outcome(self) -> Outcome {
-  if @is_delivered { :delivered } else if @days_left() == 0 { :count_closed } else { :searching }
+  if @is_won() { :delivered } else if @days_left() == 0 { :count_closed } else { :searching }
 }
 
 pub fn Game.has_visited(self, part: Size) -> Bool { @visited.has(@address + [part]) }
 
-// Whether a part is a place that's been paid for, and has no lead left in it at any depth.
-pub fn Game.is_exhausted(self, part: Size) -> Bool {
+// Whether a part is a place that's been paid for, and has no lead for this form left in it at any
+// depth.
+pub fn Game.is_exhausted(self, part: Size, form: Size) -> Bool {
   require part < @parts.size
 
   there = @address + [part]
   @parts[part].level is not :door
     and @visited.has(there)
-    and not @leads.any(lead => lead.starts_with(there))
+    and not @leads.any(lead => lead.form == form and lead.address.starts_with(there))
 }
 
 // Zooms into one of the parts, or knocks if it's a door. It does nothing once the search is over.
@@ -103,7 +133,7 @@ pub fn Game.visit(edit self, part: Size) {
   require part < @parts.size
   claim @trail[0] == old @trail[0] and @days_allowed == old @days_allowed
 
-  spec was_searching = not old @is_delivered and old @visited.size < old @days_allowed
+  spec was_searching = not (old self).is_won() and old @visited.size < old @days_allowed
   spec target = old @parts[part]
   spec there = old @address + [part]
   claim if not was_searching { self == old self }
@@ -113,9 +143,15 @@ pub fn Game.visit(edit self, part: Size) {
     @visited == if (old @visited).has(there) { old @visited } else { old @visited + [there] }
   }
 
-  // A knock wins if the household matches the form, and nothing else wins.
+  // A knock delivers the form that the household matches, once, and nothing else delivers one.
   claim if was_searching {
-    @is_delivered == (target.level is :door and matches_in(target) > 0)
+    every form, day in old @delivery_days {
+      if day is none and target.level is :door and matches_in(target, @trail[0].forms[form]) > 0 {
+        @delivery_days[form] == @visited.size
+      } else {
+        @delivery_days[form] == day
+      }
+    }
   }
 
   claim if was_searching {
@@ -130,18 +166,24 @@ pub fn Game.visit(edit self, part: Size) {
   is_new = not @has_visited(part)
   if is_new {
     next = @address + [part]
-    @leads.retain(lead => lead != next)
+    @leads.retain(lead => lead.address != next)
     @visited.push(next)
   }
 
   chosen = @parts[part]
   if chosen.level is :door {
-    @is_delivered = chosen.total(usual_form.query()) > 0
+    for form in 0..@delivery_days.size {
+      if @delivery_days[form] is none and chosen.total(@trail[0].forms[form].query()) > 0 {
+        @delivery_days[form] = @visited.size
+      }
+    }
   } else {
     @address.push(part)
     @parts = chosen.parts()
     @trail.push(chosen)
-    if is_new { @leads.append(leads_among(@parts, @address)) }
+    if is_new {
+      @leads.append(leads_among(@parts, @address, @trail[0].forms))
+    }
   }
 }
 
@@ -149,8 +191,8 @@ pub fn Game.visit(edit self, part: Size) {
 pub fn Game.zoom_out(edit self) {
   // It's free, and neither wins nor loses.
   claim @visited == old @visited and @days_allowed == old @days_allowed
-  claim @is_delivered == old @is_delivered and @trail[0] == old @trail[0]
-  claim if not @is_delivered and @visited.size < @days_allowed and not (old @address).is_empty() {
+  claim @delivery_days == old @delivery_days and @trail[0] == old @trail[0]
+  claim if not @is_won() and @visited.size < @days_allowed and not (old @address).is_empty() {
     @address == (old @address)[..old @address.size - 1]
       and @trail == (old @trail)[..old @address.size]
   }
@@ -161,41 +203,44 @@ pub fn Game.zoom_out(edit self) {
   @parts = @trail[@address.size].parts()
 }
 
-// The part that the lost household lives in, if it's in this place at all.
-pub fn Game.right_part(self) -> Size? {
-  claim (result is not none) == (matches_in(@trail[@address.size]) > 0)
-  claim if result is some(part) { part < @parts.size and matches_in(@parts[part]) > 0 }
+// The part that a form's household lives in, if it's in this place at all.
+pub fn Game.right_part(self, form: Size) -> Size? {
+  require form < @forms().size
+  spec lost = @trail[0].forms[form]
+  claim (result is not none) == (matches_in(@trail[@address.size], lost) > 0)
+  claim if result is some(part) { part < @parts.size and matches_in(@parts[part], lost) > 0 }
 
-  @parts.find_where(part => part.total(usual_form.query()) > 0)
+  query = @forms()[form].query()
+  @parts.find_where(part => part.total(query) > 0)
 }
 
 // Six zooms to the street, and one knock.
 pub const fewest_days = 7
 
-// A whole country, with one household that matches the form.
+// A whole country, with one household that matches each form.
 pub spec fn is_playable(country: Place) -> Bool {
-  country.level is :country and matches_in(country) == 1
+  country.level is :country
+    and country.forms.size > 0
+    and every form in country.forms { matches_in(country, form) == 1 }
 }
 
-// Plays a country without a wrong turn, which is how the address is found after a search.
-pub fn go_straight(country: Place, days_allowed: Size) -> Game {
-  // Any game that allows the fewest days can be won.
-  claim if is_playable(country) and days_allowed >= fewest_days { result.is_delivered }
+// Delivers these forms in this order without a wrong turn, which is how an address is found after a
+// search.
+pub fn go_straight(country: Place, days_allowed: Size, order: [Size]) -> Game {
+  require every form in order { form < country.forms.size }
+
+  // Any game that allows the fewest days for each form can be won.
   claim result.trail[0] == country and result.days_allowed == days_allowed
+  claim if is_playable(country) and days_allowed >= fewest_days * order.size {
+    every form in order { result.is_delivered(form) }
+  }
 
-  spec is_fair = is_playable(country) and days_allowed >= fewest_days
   var search = Game(country, days_allowed)
-  for day in 0..fewest_days {
-    invariant search.visited.size <= day
-    invariant if is_fair and day < fewest_days {
-      not search.is_delivered
-        and search.trail[search.address.size].level.depth == day
-        and matches_in(search.trail[search.address.size]) > 0
+  for form in order {
+    for _ in 0..search.address.size { search.zoom_out() }
+    for _ in 0..fewest_days {
+      if search.right_part(form) is some(part) { search.visit(part) }
     }
-
-    invariant if is_fair and day == fewest_days { search.is_delivered }
-
-    if search.right_part() is some(part) { search.visit(part) }
   }
 
   search

@@ -1,4 +1,6 @@
-fn right(game: Game) -> Size { game.right_part() else panic("it's off the trail") }
+import ./household { usual_form }
+
+fn right(game: Game) -> Size { game.right_part(0) else panic("it's off the trail") }
 
 fn wrong(game: Game) -> Size { (right(game) + 1) % game.parts.size }
 
@@ -70,4 +72,88 @@ test "the two other beekeepers on houseboats live on the lost household's street
   doors = game.parts.filter(door => door.total(moored) == 1)
   expect doors.size == 3 and game.country().total(moored) == 3
   expect Set.of(doors.map(door => door.census.groups[0].household.children)).size == 3
+}
+
+// Goes back to the whole country, and then down to the street of a form's household.
+fn walk_to_street(edit game: Game, form: Size) {
+  for _ in 0..6 { game.zoom_out() }
+  for _ in 0..6 {
+    game.visit(game.right_part(form) else panic("it's off the trail"))
+  }
+}
+
+fn knock_for(edit game: Game, form: Size) {
+  game.visit(game.right_part(form) else panic("it's the wrong street"))
+}
+
+// How many different places the three households live in, this many zooms down.
+fn places_at(country: Place, depth: Size) -> Size {
+  Set.of([0, 1, 2].map(form => copy go_straight(country, 7, [Size(form)]).address[..depth])).size
+}
+
+const orders: List<List<Size>> = [[0, 1, 2], [0, 2, 1], [1, 0, 2], [1, 2, 0], [2, 0, 1], [2, 1, 0]]
+
+test "going straight to three doors pays once for what they share, in any order" {
+  // Each postbag is listed with its households' districts and parishes, and the days.
+  postbags: List<(Int, Size, Size, Size)> = [(3, 3, 3, 17), (0, 2, 3, 16), (277, 1, 1, 12)]
+  (seed, districts, parishes, days) = each(postbags)
+  country = place.postbag_country(seed)
+  expect places_at(country, 3) == districts and places_at(country, 4) == parishes
+
+  order = each(orders)
+  game = go_straight(country, 24, order)
+  expect game.outcome() is :delivered and game.visited.size == days
+  expect order.map(form => game.delivery_days[form] else 0).is_sorted()
+  expect game.delivery_days[order[0]] == 7 and game.delivery_days[order[2]] == days
+}
+
+test "a knock delivers the form that it matches, once, and no other" (seed: Int) {
+  var game = Game(place.postbag_country(seed), 100)
+  form = each(0..3)
+  walk_to_street(edit game, form)
+  door = game.right_part(form) else panic("it's the wrong street")
+  for at in 0..game.parts.size {
+    if at != door { game.visit(at) }
+  }
+
+  expect game.delivery_days == [none, none, none]
+  game.visit(door)
+  expect game.delivery_days.count(day => day is not none) == 1 and game.outcome() is :searching
+  expect game.delivery_days[form] == 6 + game.parts.size and game.here().level is :street
+
+  delivered = game
+  game.visit(door)
+  expect game == delivered
+}
+
+test "the last day wins a postbag only if it delivers the last form" {
+  country = place.postbag_country(3)
+  expect go_straight(country, 17, [0, 1, 2]).outcome() is :delivered
+  closed = go_straight(country, 12, [2, 0, 1])
+  expect closed.outcome() is :count_closed and closed.delivery_days == [12, none, 7]
+}
+
+test "a door and a parish leave a day to spare of 6, and none of 5" {
+  left = each(5, 6)
+  var game = Game(place.postbag_country(3), 12 + left)
+  walk_to_street(edit game, 0)
+  knock_for(edit game, 0)
+  walk_to_street(edit game, 1)
+  for _ in 0..4 { game.zoom_out() }
+  game.visit(game.right_part(2) else panic("they share a county"))
+
+  nearest = [1, 2].map(form => {
+    game.leads.filter(lead => lead.form == form).map(lead => lead.address.size).max()
+  })
+
+  expect nearest[0] == 7 and nearest[1] == 4 and game.days_left() == left
+  for _ in 0..4 {
+    expect game.has_days_to_spare() == (left == 6)
+    game.zoom_out()
+  }
+}
+
+test "a zoom that the forms would share is counted for each" {
+  country = place.postbag_country(1)
+  expect Game(country, 22).has_days_to_spare() and not Game(country, 21).has_days_to_spare()
 }

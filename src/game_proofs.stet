@@ -9,35 +9,41 @@ pub proof fn order_makes_no_difference(a: Game, b: Game) {
   prove every depth in 0..=a.address.size { a.trail[depth] == b.trail[depth] }
 }
 
-// If two searches of one country each face a door that matches the form, it's the same door.
-pub proof fn only_one_door_matches(a: Game, a_door: Size, b: Game, b_door: Size) {
-  require a.trail[0] == b.trail[0], is_playable(a.trail[0])
-  require a_door < a.parts.size, a.parts[a_door].level is :door, matches_in(a.parts[a_door]) > 0
-  require b_door < b.parts.size, b.parts[b_door].level is :door, matches_in(b.parts[b_door]) > 0
+// If two searches of one country each face a door that matches a form, it's the same door.
+pub proof fn only_one_door_matches(a: Game, a_door: Size, b: Game, b_door: Size, form: Form) {
+  require a.trail[0] == b.trail[0], is_playable(a.trail[0]), a.trail[0].forms.has(form)
+  require a_door < a.parts.size,
+    a.parts[a_door].level is :door,
+    matches_in(a.parts[a_door], form) > 0
+  require b_door < b.parts.size,
+    b.parts[b_door].level is :door,
+    matches_in(b.parts[b_door], form) > 0
   claim a.address == b.address and a_door == b_door
 
-  at_a_street(a, a_door)
-  at_a_street(b, b_door)
-  same_turns(a, b, 6)
+  at_a_street(a, a_door, form)
+  at_a_street(b, b_door, form)
+  same_turns(a, b, 6, form)
 }
 
-// The lost household's street, like each place above it, has all of the country's beekeepers on
-// houseboats.
-pub proof fn neighbors_are_together(game: Game, depth: Int) {
-  require 0 <= depth <= game.address.size, matches_in(game.trail[game.address.size]) > 0
-  claim tally(game.trail[depth].census.groups, usual_form.kin())
-    == tally(game.trail[0].census.groups, usual_form.kin())
+// A lost household's street, like each place above it, has all of its kin in the country.
+pub proof fn neighbors_are_together(game: Game, depth: Int, form: Form) {
+  require are_distinct(game.trail[0].forms), game.trail[0].forms.has(form)
+  require 0 <= depth <= game.address.size, matches_in(game.trail[game.address.size], form) > 0
+  claim tally(game.trail[depth].census.groups, form.kin())
+    == tally(game.trail[0].census.groups, form.kin())
 
   if depth > 0 {
-    neighbors_are_together(game, depth - 1)
-    matches_above(game, depth)
+    neighbors_are_together(game, depth - 1, form)
+    matches_above(game, depth, form)
   }
 }
 
-proof fn at_a_street(game: Game, door: Size) {
+proof fn at_a_street(game: Game, door: Size, form: Form) {
   require game.trail[0].level is :country
-  require door < game.parts.size, game.parts[door].level is :door, matches_in(game.parts[door]) > 0
-  claim game.address.size == 6 and matches_in(game.trail[6]) > 0
+  require door < game.parts.size,
+    game.parts[door].level is :door,
+    matches_in(game.parts[door], form) > 0
+  claim game.address.size == 6 and matches_in(game.trail[6], form) > 0
 
   level_follows_depth(game, game.address.size)
 }
@@ -50,34 +56,35 @@ proof fn level_follows_depth(game: Game, depth: Int) {
 }
 
 // Every place on the way to a match has a match.
-proof fn matches_above(game: Game, depth: Int) {
-  require matches_in(game.trail[game.address.size]) > 0, 0 <= depth <= game.address.size
-  claim matches_in(game.trail[depth]) > 0
+proof fn matches_above(game: Game, depth: Int, form: Form) {
+  require matches_in(game.trail[game.address.size], form) > 0, 0 <= depth <= game.address.size
+  claim matches_in(game.trail[depth], form) > 0
   decreases game.address.size - depth
 
-  if depth < game.address.size { matches_above(game, depth + 1) }
+  if depth < game.address.size { matches_above(game, depth + 1, form) }
 }
 
-proof fn same_turns(a: Game, b: Game, depth: Int) {
-  require a.trail[0] == b.trail[0], matches_in(a.trail[0]) == 1
+proof fn same_turns(a: Game, b: Game, depth: Int, form: Form) {
+  require a.trail[0] == b.trail[0], matches_in(a.trail[0], form) == 1
   require 0 <= depth <= a.address.size, a.address.size == b.address.size
-  require matches_in(a.trail[a.address.size]) > 0, matches_in(b.trail[b.address.size]) > 0
-  claim a.trail[depth] == b.trail[depth] and matches_in(a.trail[depth]) == 1
+  require matches_in(a.trail[a.address.size], form) > 0,
+    matches_in(b.trail[b.address.size], form) > 0
+  claim a.trail[depth] == b.trail[depth] and matches_in(a.trail[depth], form) == 1
   claim every above in 0..depth { a.address[above] == b.address[above] }
 
   if depth > 0 {
-    same_turns(a, b, depth - 1)
-    matches_above(a, depth)
-    matches_above(b, depth)
-    one_part_has_it(a.trail[depth - 1].parts(), a.address[depth - 1], b.address[depth - 1])
+    same_turns(a, b, depth - 1, form)
+    matches_above(a, depth, form)
+    matches_above(b, depth, form)
+    one_part_has_it(a.trail[depth - 1].parts(), a.address[depth - 1], b.address[depth - 1], form)
   }
 }
 
-proof fn one_part_has_it(parts: [Place], i: Int, j: Int) {
-  require parts.sum(part => tally(part.census.groups, usual_form.query())) == 1
+proof fn one_part_has_it(parts: [Place], i: Int, j: Int, form: Form) {
+  require parts.sum(part => tally(part.census.groups, form.query())) == 1
   require 0 <= i < parts.size,
     0 <= j < parts.size,
-    matches_in(parts[i]) > 0,
-    matches_in(parts[j]) > 0
-  claim i == j and matches_in(parts[i]) == 1
+    matches_in(parts[i], form) > 0,
+    matches_in(parts[j], form) > 0
+  claim i == j and matches_in(parts[i], form) == 1
 }

@@ -38,7 +38,7 @@ pub fn Player.keys_to(self, part: Size) -> Text {
 
 // Selects the part that the lost household is in, and goes there.
 pub fn Player.goes_right(edit self) -> Text {
-  part = @app.game.right_part() else panic("it's off the trail")
+  part = @app.game.right_part(0) else panic("it's off the trail")
   @types(@keys_to(part) + "\r")
 }
 
@@ -49,7 +49,7 @@ pub fn Player.tours(edit self, right_turns: Size, look: fn(App, Screen)) {
   var rng = random.new(@app.country_number)
   detours = [rng.below(3), 3 + rng.below(3)]
   for depth in 0..8 {
-    right_part = @app.game.right_part()
+    right_part = @app.game.right_part(0)
     var others = List.filled_by(@app.game.parts.size, at => at).filter(at => at != right_part)
     rng.shuffle(edit others)
     if detours.has(depth) { _ = @types("{@keys_to(others[1])}\r{back}") }

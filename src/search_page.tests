@@ -315,7 +315,7 @@ test "a place is crossed out once no lead is left in it, at any depth" {
 test "the way to the lost household keeps its ticks, and so does a wrong door" {
   var player = Player(each(1, 2027))
   for _ in 0..6 { _ = player.goes_right() }
-  wrong = if player.app.game.right_part() == 0 { 1 } else { 0 }
+  wrong = if player.app.game.right_part(0) == 0 { 1 } else { 0 }
   var screen = player.sees(player.keys_to(wrong) + "\r")
   for _ in 0..7 {
     expect screen.ledger().entries.any(entry => entry.is_selected and entry.mark == "✓")
@@ -372,11 +372,11 @@ fn days_to_go_straight(take game: Game) -> Int {
   spent = game.visited.size
   while not game.address.is_empty() { game.zoom_out() }
   for _ in 0..7 {
-    if game.right_part() is some(part) { game.visit(part) }
+    if game.right_part(0) is some(part) { game.visit(part) }
   }
 
   // It's more than there are, if the count closed first.
-  game.visited.size - spent + if game.is_delivered { 0 } else { 1 }
+  game.visited.size - spent + if game.is_won() { 0 } else { 1 }
 }
 
 // So the color can't give away whether a lead is the right one.
@@ -402,7 +402,7 @@ test "the days are red just when the leads on the screens so far leave none to s
       _ = way.pop()
       screen = player.sees(back)
     } else {
-      part = (if rng.chance(0.6) { player.app.game.right_part() } else { none })
+      part = (if rng.chance(0.6) { player.app.game.right_part(0) } else { none })
         else rng.below(entries.size)
       next = way + [player.app.game.parts[part].name]
       _ = leads.swap_remove(next)

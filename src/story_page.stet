@@ -28,12 +28,12 @@ pub fn briefing(app: App, columns: Size, rows: Size) -> Frame {
 }
 
 pub fn report(app: App, columns: Size, rows: Size) -> Frame {
-  solved = game.go_straight(app.game.country(), app.game.days_allowed)
-  door = solved.parts[solved.right_part() else panic("it's on the household's street")]
+  solved = game.go_straight(app.game.country(), app.game.days_allowed, [0])
+  door = solved.parts[solved.right_part(0) else panic("it's on the household's street")]
   animal = door.census.groups[0].household.animal.phrase
   days_taken = app.game.visited.size
   clerk = "The office clerk, reading the same totals, needs {app.clerks_days} days."
-  var sheet = if app.game.is_delivered {
+  var sheet = if app.game.is_won() {
     story("DELIVERED", hue(3), [
       "Three children race down the gangplank, followed by {animal}. Their mother lifts her veil, and signs the form with a sticky thumb.",
       "You took {days_taken} of your {app.game.days_allowed} days. {clerk}",

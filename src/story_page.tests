@@ -50,7 +50,7 @@ fn form_of(app: App) -> List<Text> {
 // A part on the map that hasn't been tried, and doesn't have the lost household.
 fn wrong_part(game: game.Game) -> Size? {
   for at in 0..game.parts.size {
-    if at != game.right_part() and not game.has_visited(at) { return at }
+    if at != game.right_part(0) and not game.has_visited(at) { return at }
   }
 
   none

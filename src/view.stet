@@ -60,7 +60,7 @@ fn press(edit app: App, key: Key) {
   spec is_visit = old app.page is :search and key is :enter and not before.parts.is_empty()
   spec is_back = old app.page is :search and key is :escape | :backspace
   spec is_new_game = old app.page is :report and key is :char('n')
-  spec is_searching = not before.is_delivered and before.visited.size < before.days_allowed
+  spec is_searching = not before.is_won() and before.visited.size < before.days_allowed
 
   // The almanac, the briefing, the tints and every other key leave the search as it was.
   claim if not is_visit and not is_back and not is_new_game { app.game == before }
@@ -72,7 +72,7 @@ fn press(edit app: App, key: Key) {
 
   // Going back is free, and goes up one level.
   claim if is_back {
-    app.game.visited == before.visited and app.game.is_delivered == before.is_delivered
+    app.game.visited == before.visited and app.game.delivery_days == before.delivery_days
   }
 
   claim if is_back and is_searching and not before.address.is_empty() {
@@ -80,7 +80,7 @@ fn press(edit app: App, key: Key) {
   }
 
   // Enter takes a day for the selected place or door, unless that has been paid for already. It
-  // wins at the door that matches the form, and nowhere else.
+  // delivers a form at the door that matches it, once, and nowhere else.
   spec there = before.address + [old app.selected]
   claim if is_visit and is_searching {
     app.game.visited
@@ -89,16 +89,25 @@ fn press(edit app: App, key: Key) {
 
   claim if is_visit and is_searching {
     target = before.parts[old app.selected]
-    app.game.is_delivered == (target.level is :door and matches_in(target) > 0)
-      and app.game.address == if target.level is :door { before.address } else { there }
+    app.game.address == if target.level is :door { before.address } else { there }
+  }
+
+  claim if is_visit and is_searching {
+    target = before.parts[old app.selected]
+    every form, day in before.delivery_days {
+      if day is none and target.level is :door and matches_in(target, before.forms()[form]) > 0 {
+        app.game.delivery_days[form] == app.game.visited.size
+      } else {
+        app.game.delivery_days[form] == day
+      }
+    }
   }
 
   claim if not is_searching and not is_new_game { app.game == before }
 
   // The report appears as soon as the search is over, and never sooner, since it has the address.
   claim if (old app.page is :report) == not is_searching {
-    (app.page is :report)
-      == (app.game.is_delivered or app.game.visited.size == app.game.days_allowed)
+    (app.page is :report) == (app.game.is_won() or app.game.visited.size == app.game.days_allowed)
   }
 
   claim if is_new_game { app.game.visited.is_empty() and app.page is :briefing }

@@ -138,7 +138,7 @@ test "the almanac can tint the map by any animal" {
 test "a wrong door says who lives there" {
   var player = Player()
   for _ in 0..6 { _ = player.goes_right() }
-  wrong = if player.app.game.right_part() == 0 { 1 } else { 0 }
+  wrong = if player.app.game.right_part(0) == 0 { 1 } else { 0 }
   screen = player.types(down.repeat(wrong) + "\r")
   expect screen.contains("No. {wrong + 1} has a ") and screen.contains("4 days left")
 }
@@ -212,7 +212,7 @@ test "the briefing comes first, fits the smallest window, and can be read again 
 test "the right door ends the game, with the address filled in" {
   var player = Player()
   for _ in 0..6 { _ = player.goes_right() }
-  door = 1 + (player.app.game.right_part() else panic("it's off the trail"))
+  door = 1 + (player.app.game.right_part(0) else panic("it's off the trail"))
   screen = player.goes_right()
   expect screen.contains("DELIVERED") and screen.contains("You took 7 of your 11 days")
   expect screen.contains("No. {door}, {player.app.game.here().name}")
@@ -225,7 +225,7 @@ test "when the days run out, the report says how close the player came" {
   var player = Player()
   depth = each(0, 2, 6)
   for _ in 0..depth { _ = player.goes_right() }
-  right_part = player.app.game.right_part()
+  right_part = player.app.game.right_part(0)
   var screen = ""
   for at in 0..player.app.game.parts.size {
     if at != right_part {
