@@ -50,7 +50,7 @@ pub fn App.new(country_number: u32) -> App {
 
   country = place.country(country_number)
   clerks_days = deadline.clerks_days(country)
-  game = Game(country, deadline.days_to_allow(clerks_days))
+  game = Game(country, deadline.days_to_allow(country, clerks_days))
   App { country_number, chart: chart_of(game), game, clerks_days }
 }
 

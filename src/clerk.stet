@@ -2,61 +2,94 @@
 // the clerk knows of a country comes from the desk.
 import ./almanac
 import ./desk { Desk, game_at }
-import ./game { Game, is_playable, matches_in }
-import ./household { Fact, usual_form }
-
-// A game that hasn't begun, in a whole country.
-pub spec fn is_fresh(game: Game) -> Bool { is_playable(game.trail[0]) and game.visited.is_empty() }
+import ./game { is_playable, matches_in }
+import ./household { Fact }
 
 pub fn search(edit desk: Desk) {
   claim game_at(desk).trail[0] == old game_at(desk).trail[0]
   claim game_at(desk).days_allowed == old game_at(desk).days_allowed
 
   // The clerk never gives up while there are days left.
-  claim if is_fresh(old game_at(desk)) { game_at(desk).outcome() is not :searching }
+  claim if is_playable(game_at(desk).trail[0]) { game_at(desk).outcome() is not :searching }
 
-  animals = almanac.likely_animals(desk.almanac()).map(animal => Fact.animal(animal))
-  search_by(edit desk, usual_form.facts()[..] + animals)
+  clues = desk.forms().map(form => {
+    animals = almanac.likely_animals(desk.almanac(form)).map(animal => Fact.animal(animal))
+    form.facts()[..] + animals
+  })
+
+  search_by(edit desk, clues)
 }
 
-// Tries each lead on the map, and all that's inside it. It ends where it began, unless it delivers
-// the form or the count closes.
-fn search_by(edit desk: Desk, facts: [Fact]) {
+// Takes the forms in order, each from where the last was delivered. `clues` has the facts to weigh
+// for each.
+fn search_by(edit desk: Desk, clues: [List<Fact>]) {
+  claim game_at(desk).trail[0] == old game_at(desk).trail[0]
+  claim game_at(desk).days_allowed == old game_at(desk).days_allowed
+  claim if is_playable(game_at(desk).trail[0]) { game_at(desk).outcome() is not :searching }
+
+  for form in 0..desk.forms().size {
+    while is_looking_for(desk, form) {
+      decreases game_at(desk).address.size
+
+      search_here(edit desk, form, clues)
+
+      // In a whole country, the form is delivered before there's nowhere to go back to.
+      if not is_looking_for(desk, form) or not desk.can_zoom_out() { break }
+      desk.zoom_out()
+    }
+  }
+}
+
+fn is_looking_for(desk: Desk, form: Size) -> Bool {
+  desk.is_searching() and not desk.is_delivered(form)
+}
+
+// Tries each lead on the map, and all that's inside it, which is free where it's been paid for. It
+// ends where it began, unless it delivers the form or the count closes.
+fn search_here(edit desk: Desk, form: Size, clues: [List<Fact>]) {
+  require form < desk.forms().size
   spec before = old game_at(desk)
   claim game_at(desk).trail[0] == before.trail[0]
     and game_at(desk).days_allowed == before.days_allowed
-  claim if game_at(desk).outcome() is :searching {
+  claim if is_looking_for(desk, form) {
     game_at(desk).trail == before.trail
-      and matches_in(before.trail[before.address.size], usual_form) == 0
+      and matches_in(before.trail[before.address.size], before.trail[0].forms[form]) == 0
   }
 
   decreases 7 - game_at(desk).trail[game_at(desk).address.size].level.depth
 
   is_street = desk.part_level() is :door
-  for part in leads_in_order(desk, facts) {
+  for part in leads_in_order(desk, form, clues) {
     desk.visit(part)
-    if desk.is_searching() and not is_street { search_by(edit desk, facts) }
-    if not desk.is_searching() { return }
+    if is_looking_for(desk, form) and not is_street { search_here(edit desk, form, clues) }
+    if not is_looking_for(desk, form) { return }
     if not is_street { desk.zoom_out() }
   }
 }
 
-// The parts that have all of the form's facts, the likeliest first.
-fn leads_in_order(desk: Desk, facts: [Fact]) -> List<Size> {
+// The parts that have all of a form's facts, the likeliest first.
+fn leads_in_order(desk: Desk, form: Size, clues: [List<Fact>]) -> List<Size> {
+  require form < desk.forms().size
   spec game = game_at(desk)
   claim every part in result { part < game.parts.size }
 
   // The lost household's part is never passed over.
   claim every at, part in game.parts {
-    if matches_in(part, usual_form) > 0 { result.has(at) }
+    if matches_in(part, game.trail[0].forms[form]) > 0 { result.has(at) }
   }
 
   var leads = List<Size>()
   for part in 0..desk.part_count() {
-    if usual_form.facts().all(fact => desk.total(part, fact) > 0) { leads.push(part) }
+    if desk.forms()[form].facts().all(fact => desk.total(part, fact) > 0) { leads.push(part) }
   }
 
-  leads.sorted_by(part => -expected_matches(desk, part, facts))
+  // The briefing says that the households share a county, so every form helps to find it.
+  weighed = if desk.part_level() is :province | :county { clues } else { clues[form..form + 1] }
+  leads.sorted_by(part => {
+    var chance = 1.0
+    for facts in weighed { chance *= expected_matches(desk, part, facts) }
+    -chance
+  })
 }
 
 // How many households would have all of these facts, if they were mixed at random in this part.

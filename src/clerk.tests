@@ -1,4 +1,4 @@
-import ./deadline { clerks_days, days_to_allow, usual_days }
+import ./deadline { clerks_days, days_to_allow, postbag_days, usual_days }
 import ./game { Game }
 import ./household { usual_form }
 import ./place { Place }
@@ -6,16 +6,25 @@ import ./place { Place }
 test "following the best lead delivers the form in time" (seed: Int) {
   country = place.country(seed)
   days = clerks_days(country)
-  var desk = Desk(Game(country, days_to_allow(days)))
+  var desk = Desk(Game(country, days_to_allow(country, days)))
   search(edit desk)
   game = desk.into_game()
   expect game.outcome() is :delivered and game.here().total(usual_form.query()) == 1
   expect game.visited.size == days and game.days_left() >= 1
 }
 
-fn days_to_deliver(country: Place, facts: [Fact]) -> Size {
+test "following the best leads delivers a whole postbag in time" (seed: Int) {
+  country = place.postbag_country(seed)
+  days = clerks_days(country)
+  var desk = Desk(Game(country, days_to_allow(country, days)))
+  search(edit desk)
+  game = desk.into_game()
+  expect game.outcome() is :delivered and game.delivery_days[2] == days and game.days_left() >= 1
+}
+
+fn days_to_deliver(country: Place, clues: [List<Fact>]) -> Size {
   var desk = Desk(Game(country, Size.largest()))
-  search_by(edit desk, facts)
+  search_by(edit desk, clues)
   desk.into_game().visited.size
 }
 
@@ -26,9 +35,21 @@ test "weighing the totals usually wins in the usual days, and only avoiding zero
   for seed in 0..200 {
     country = place.country(seed)
     if clerks_days(country) <= usual_days { with_animal += 1 }
-    if days_to_deliver(country, usual_form.facts()) <= usual_days { form_only += 1 }
-    if days_to_deliver(country, []) <= usual_days { guessing += 1 }
+    if days_to_deliver(country, [copy usual_form.facts()[..]]) <= usual_days { form_only += 1 }
+    if days_to_deliver(country, [[]]) <= usual_days { guessing += 1 }
   }
 
   expect with_animal >= 160 and with_animal > form_only and guessing <= 60
+}
+
+test "weighing the totals usually delivers a postbag in 24 days, and only avoiding zeros seldom does" {
+  set_time_limit(120s)
+  var weighing = 0, guessing = 0
+  for seed in 0..200 {
+    country = place.postbag_country(seed)
+    if clerks_days(country) <= postbag_days { weighing += 1 }
+    if days_to_deliver(country, [[], [], []]) <= postbag_days { guessing += 1 }
+  }
+
+  expect weighing >= 150 and guessing <= 66
 }

@@ -6,6 +6,7 @@ import ./game { Game, is_playable }
 import ./place { Place }
 
 pub const usual_days = 11
+pub const postbag_days = 24
 
 // A clerk that ran out of days couldn't say how many more were needed.
 const no_deadline = Size.largest()
@@ -27,4 +28,6 @@ pub fn clerks_game(country: Place) -> Game {
 pub fn clerks_days(country: Place) -> Size { clerks_game(country).visited.size }
 
 // Returns the usual days, or one more than the clerk needs if the totals are that misleading.
-pub fn days_to_allow(days_needed: Size) -> Size { max(usual_days, days_needed + 1) }
+pub fn days_to_allow(country: Place, days_needed: Size) -> Size {
+  max(if country.forms.size == 1 { usual_days } else { postbag_days }, days_needed + 1)
+}

@@ -2,7 +2,9 @@ import ./player { Player, back, down }
 import ./screen { Entry }
 
 test "the days allowed are more than the clerk needs, and never fewer than usual" {
-  expect days_to_allow(7) == 11 and days_to_allow(10) == 11 and days_to_allow(15) == 16
+  (plain, postbag) = (place.country(1), place.postbag_country(1))
+  expect [7, 10, 15].map(days => days_to_allow(plain, Size(days))) == [11, 11, 16]
+  expect [12, 23, 24, 30].map(days => days_to_allow(postbag, Size(days))) == [24, 24, 25, 31]
 }
 
 // The rest of this file is a player who can only read the screen, and calls nothing of the game's.

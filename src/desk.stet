@@ -1,10 +1,10 @@
-// A search as a player has it: the ledger, the almanac, and the moves. The game is private, so
-// whoever is lent a desk can't see a census, a total of two facts together, or a place that they
-// haven't paid for. A desk can't be copied either, so no move can be tried out for free.
+// A search as a player has it: the forms, the ledger, the almanac, and the moves. The game is
+// private, so whoever is lent a desk can't see a census, a total of two facts together, or a place
+// that they haven't paid for. A desk can't be copied either, so no move can be tried out for free.
 import ./almanac
 import ./census { tally }
 import ./game { Game }
-import ./household { Fact, usual_form }
+import ./household { Fact, Form }
 import ./place { Level, level_below }
 
 pub unique type Desk { game: Game }
@@ -19,6 +19,12 @@ pub fn Desk.into_game(take self) -> Game { @game }
 
 pub fn Desk.is_searching(self) -> Bool { @game.outcome() is :searching }
 
+pub fn Desk.forms(self) -> [Form] { @game.forms() }
+
+pub fn Desk.is_delivered(self, form: Size) -> Bool { @game.is_delivered(form) }
+
+pub fn Desk.can_zoom_out(self) -> Bool { not @game.address.is_empty() }
+
 // What kind of parts are on the map.
 pub fn Desk.part_level(self) -> Level { level_below(@game.here().level) }
 
@@ -31,8 +37,8 @@ pub fn Desk.total(self, part: Size, fact: Fact) -> Size {
   @game.parts[part].total(fact.query())
 }
 
-pub fn Desk.almanac(self) -> List<almanac.Entry> {
-  almanac.entries(@game.country().census, usual_form)
+pub fn Desk.almanac(self, form: Form) -> List<almanac.Entry> {
+  almanac.entries(@game.country().census, form)
 }
 
 pub fn Desk.visit(edit self, part: Size) {
