@@ -95,7 +95,7 @@ const orders: List<List<Size>> = [[0, 1, 2], [0, 2, 1], [1, 0, 2], [1, 2, 0], [2
 
 test "going straight to three doors pays once for what they share, in any order" {
   // Each postbag is listed with its households' districts and parishes, and the days.
-  postbags: List<(Int, Size, Size, Size)> = [(3, 3, 3, 17), (0, 2, 3, 16), (277, 1, 1, 12)]
+  postbags: List<(Int, Size, Size, Size)> = [(3, 3, 3, 17), (0, 2, 3, 16), (6, 1, 2, 14)]
   (seed, districts, parishes, days) = each(postbags)
   country = place.postbag_country(seed)
   expect places_at(country, 3) == districts and places_at(country, 4) == parishes

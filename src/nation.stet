@@ -16,11 +16,6 @@ const weak = (0.3, 0.7)
 const mild = (1.7, 2.2)
 const strong = (1.8, 2.7)
 
-// The forms' answers to a question are together as rare as the usual form's is by itself.
-const rare_trade = usual_form.trade.per_mille
-const rare_family = usual_form.children.per_mille
-const rare_home = usual_form.home.per_mille
-
 // Returns the usual form, and two others.
 pub fn invent_postbag(edit rng: Rng) -> List<Form> {
   claim result.size == 3 and result[0] == usual_form and are_distinct(result)
@@ -58,12 +53,7 @@ pub fn invent(forms: [Form], edit rng: Rng) -> Census {
     likings.append(own_likings)
   }
 
-  shares = Shares {
-    trades: shares_of(Trade.all.map(trade => Fact.trade(trade)), forms, rare_trade),
-    children: shares_of(Children.all.map(children => Fact.children(children)), forms, rare_family),
-    homes: shares_of(Home.all.map(home => Fact.home(home)), forms, rare_home),
-  }
-
+  shares = shares_for(forms)
   for household in every_household() {
     if not has_rare_trade_and_home(household, forms) {
       share = frequency(household, shares, likings)
@@ -102,12 +92,26 @@ fn invent_kin(form: Form, animal: Animal, edit rng: Rng) -> List<Group> {
   ]
 }
 
+// Every form's trade and home are as rare as the usual form's. Their numbers of children are that
+// rare together, or one form's likings would drown out another's in the almanac.
+fn shares_for(forms: [Form]) -> Shares {
+  Form { trade, children, home } = usual_form
+  Shares {
+    trades: shares_of(Trade.all.map(each => Fact.trade(each)), forms, trade.per_mille),
+    children: shares_of(
+      Children.all.map(each => Fact.children(each)),
+      forms,
+      children.per_mille / forms.size,
+    ),
+    homes: shares_of(Home.all.map(each => Fact.home(each)), forms, home.per_mille),
+  }
+}
+
 // Makes the answers that are on a form rare, and shares out the rest in their usual proportions.
 fn shares_of(answers: [Fact], forms: [Form], rare: Int) -> List<Int> {
   rest = answers.sum(answer => if answer.is_on(forms) { 0 } else { answer.per_mille() })
-  own = rare / forms.size
   answers.map(answer => {
-    if answer.is_on(forms) { own } else { answer.per_mille() * (1_000 - own * forms.size) / rest }
+    if answer.is_on(forms) { rare } else { answer.per_mille() * (1_000 - rare * forms.size) / rest }
   })
 }
 

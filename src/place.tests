@@ -87,7 +87,7 @@ fn way_to(country: Place, form: Form) -> List<Size> {
 test "a postbag's households live in one county, on three streets, each with its kin" {
   set_time_limit(120s)
   var longest_shared = Set<Int>()
-  for seed in 200..360 {
+  for seed in 0..150 {
     whole = postbag_country(seed)
     ways = whole.forms.map(form => way_to(whole, form))
     counts = List.filled_by(7, depth => Set.of(ways.map(way => copy way[..depth])).size)
@@ -101,7 +101,7 @@ test "a postbag's households live in one county, on three streets, each with its
     }
   }
 
-  // Two of them may share nothing more, or a district, a parish or, as in 269 and 277, a ward.
+  // Two of them may share nothing more, or a district, a parish or, as in 102, a ward.
   expect longest_shared == Set.of([2, 3, 4, 5])
 }
 
