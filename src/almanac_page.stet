@@ -2,13 +2,14 @@
 import extra/tui { Frame, Style }
 import ./almanac
 import ./app { App }
-import ./household { Animal, usual_form }
+import ./household { Animal }
 import ./paint { gray, hue, ink, night, paper, run }
 
 const heading_row = 5
 
 pub fn draw(app: App, selected: Animal, columns: Size, rows: Size) -> Frame {
   var sheet = paint.blank(76, paint.sheet_rows)
+  form = if app.mode is :plain { "the form" } else { "form {app.in_hand + 1}" }
   sheet.put(
     0,
     0,
@@ -18,19 +19,25 @@ pub fn draw(app: App, selected: Animal, columns: Size, rows: Size) -> Frame {
   sheet.put(
     0,
     2,
-    "The animal on the form is smudged, but it's one that goes with all three of",
+    "The animal on {form} is smudged, but it's one that goes with all three of",
     ink(paper),
   )
   sheet.put(0, 3, "the facts that you can read. ×2.0 means twice as common as usual.", ink(paper))
-  for column, given in usual_form.facts() {
+  for column, given in app.form().facts() {
     sheet.put(left_of(column), heading_row, "with {given.title()}", ink(hue(column), bold: true))
   }
 
-  for entry in almanac.entries(app.game.country().census, usual_form) {
+  for entry in almanac.entries(app.game.country().census, app.form()) {
     draw_entry(edit sheet, entry, entry.animal == selected)
   }
 
-  keys = [("↑↓", "animal"), ("Enter", "tint the map by it"), ("Esc", "back"), ("q", "quit")]
+  var keys: List<(Str, Str)> = [
+    ("↑↓", "animal"),
+    ("Enter", "tint the map by it"),
+    ("Esc", "back"),
+    ("q", "quit"),
+  ]
+  if app.mode is :postbag { keys.insert(2, ("Tab", "next form")) }
   paint.page_with(sheet, columns, rows, keys)
 }
 

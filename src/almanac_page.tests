@@ -1,15 +1,24 @@
-import ./household { Query, everyone }
-import ./player { Player, down }
+import ./app { Mode }
+import ./household { Form, Query, everyone, usual_form }
+import ./player { Player, down, tab }
 
 // This works each figure out afresh, as a share among some households over a share among all.
 test "the almanac has the country's figures and bars, wherever it's opened" {
-  var player = Player(each(1, 2325), each((80, 20), (131, 41)))
+  games: List<(u32, Mode, Size)> = [
+    (1, :plain, 0),
+    (2325, :plain, 0),
+    (1, :postbag, 1),
+    (2, :postbag, 2),
+  ]
+  (number, mode, in_hand) = each(games)
+  var player = Player(number, each((80, 20), (131, 41)), mode)
   country = copy player.app.game.country()
   selected = each(0, 4)
-  screen = player.sees("\r\ra" + down.repeat(selected))
+  screen = player.sees("\r\ra" + down.repeat(selected) + tab.repeat(in_hand))
+  Form { trade, children, home } = if in_hand == 0 { usual_form } else { country.forms[in_hand] }
   lines = List.filled_by(screen.cells.size, row => screen.line(row))
   expect lines.has("The Almanac of {country.name}: who keeps what")
-  top = lines.find("with beekeepers with three children with houseboats")
+  top = lines.find("with {trade.title} with {children.title} with {home.title}")
     else panic("{screen.text}")
   for at, animal in Animal.all {
     row = top + 2 + 2 * at
@@ -17,7 +26,7 @@ test "the almanac has the country's figures and bars, wherever it's opened" {
     expect lines[row].starts_with("{animal.title} ×") and words[0].style.reverse == (at == selected)
 
     figures = words.filter(word => word.text.starts_with("×"))
-    givens = [Query { trade: :beekeeper }, Query { children: :three }, Query { home: :houseboat }]
+    givens = [Query { trade }, Query { children }, Query { home }]
     for column, given in givens {
       among_them = F64(country.total(Query { ..given, animal })) / F64(country.total(given))
       among_all = F64(country.total(Query { animal })) / F64(country.total(everyone))

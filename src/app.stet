@@ -1,24 +1,27 @@
 // The state of the interface, and what the player can do to it. It knows nothing about drawing.
-import ./census { tally }
 import ./chart { Chart }
 import ./deadline
 import ./game { Address, Game, fewest_days, is_playable }
-import ./household { Animal, Fact, all_facts, usual_form }
-import ./place { Place }
+import ./household { Animal, Fact, Form, all_facts, usual_form }
+import ./place { Place, is_whole_country }
 
 // The ledger has a column for each of the form's facts, and a spare one for any other.
 pub type Column = Int where 0 <= it <= 3
 
 pub const spare_column: Column = 3
 
-const spare_facts: List<Fact> =
-  [Fact.household] + all_facts.filter(fact => not usual_form.facts().has(fact))
+// How the player has set up the ledger for one form. `column` tints the map.
+data Setup { column: Column = 0, spare_fact: Fact = :household }
+
+// A plain game has one form, and a postbag has three.
+pub type Mode = plain | postbag
 
 // The almanac holds the animal that's highlighted.
 pub type Page = briefing | search | almanac(Animal) | report
 
 pub type App {
   pub page: Page = :briefing,
+  pub readonly mode: Mode,
   pub readonly country_number: u32,
   pub readonly game: Game,
   pub readonly clerks_days: Size,
@@ -28,30 +31,44 @@ pub type App {
   pub readonly selected: Size = 0,
   // The name of the part that was highlighted in each place when the player last went back from it.
   last_selected: Map<Address, Text> = Map(),
-  // The column that tints the map.
-  pub column: Column = 0,
-  pub readonly spare_fact: Fact = :household,
+  // The position of the form that the map and the almanac are about.
+  pub readonly in_hand: Size = 0,
+  // There's one for each form.
+  setups: List<Setup>,
 }
   // Every game that's played meets the conditions under which `game.go_straight` wins.
-  claim is_playable(@game.trail[0]) and @game.days_allowed >= fewest_days
-  claim tally(@game.trail[0].census.groups, usual_form.kin()) == 3
+  claim is_playable(@game.trail[0])
+    and @game.days_allowed >= fewest_days * @game.trail[0].forms.size
+  claim is_whole_country(@game.trail[0])
+
+  // The form in hand is one that's still to be delivered, if any is.
+  claim @in_hand < @game.delivery_days.size
+  claim @game.is_won() or not @game.is_delivered(@in_hand)
 
   // Enter always has a place or a door to act on, unless nobody lives here.
   claim @selected < @game.parts.size or (@game.parts.is_empty() and @selected == 0)
 
-pub fn App.new(country_number: u32) -> App {
+pub fn App.new(country_number: u32, mode: Mode = :plain) -> App {
   claim result.game.visited.is_empty() and result.game.days_allowed > result.clerks_days
-  claim result.page is :briefing and not result.game.is_won()
+  claim result.page is :briefing and result.game.delivery_days.all(day => day is none)
+  claim result.in_hand == 0 and result.game.trail[0].forms[0] == usual_form
+  claim result.game.trail[0].forms.size == if mode is :plain { 1 } else { 3 }
 
-  // The clerk has delivered the form in this very country, and the days follow from that search.
+  // The clerk has delivered every form in this very country, and the days follow from that search.
   spec trial = deadline.clerks_game(result.game.trail[0])
   claim trial.is_won() and result.clerks_days == trial.visited.size
-  claim result.game.days_allowed == max(11, trial.visited.size + 1)
+  claim result.game.days_allowed
+    == max(if mode is :plain { 11 } else { 24 }, trial.visited.size + 1)
 
-  country = place.country(country_number)
+  country = match mode {
+    :plain => place.country(country_number)
+    :postbag => place.postbag_country(country_number)
+  }
+
   clerks_days = deadline.clerks_days(country)
   game = Game(country, deadline.days_to_allow(country, clerks_days))
-  App { country_number, chart: chart_of(game), game, clerks_days }
+  setups = List.filled(country.forms.size, Setup {})
+  App { mode, country_number, chart: chart_of(game), game, clerks_days, setups }
 }
 
 // A place's shape follows from its address, so it's the same on every visit.
@@ -65,9 +82,15 @@ fn chart_of(game: Game) -> Chart {
   shapes
 }
 
-pub fn App.columns(self) -> List<Fact> { usual_form.facts()[..] + [@spare_fact] }
+pub fn App.form(self) -> Form { @game.forms()[@in_hand] }
 
-pub fn App.tint(self) -> Fact { @columns()[@column] }
+pub fn App.column(self) -> Column { @setups[@in_hand].column }
+
+pub fn App.spare_fact(self) -> Fact { @setups[@in_hand].spare_fact }
+
+pub fn App.columns(self) -> List<Fact> { @form().facts()[..] + [@spare_fact()] }
+
+pub fn App.tint(self) -> Fact { @columns()[@column()] }
 
 pub fn App.tinted_totals(self) -> List<Size> {
   query = @tint().query()
@@ -79,29 +102,46 @@ pub fn App.selected_part(self) -> read Place? { @game.parts.get(@selected) }
 
 // What goes before the name of a part that's been paid for.
 pub fn App.mark(self, part: Size) -> Str {
-  if @game.is_exhausted(part, 0) { "✗" } else if @game.has_visited(part) { "✓" } else { "" }
+  if @game.is_exhausted(part, @in_hand) { "✗" } else if @game.has_visited(part) { "✓" } else { "" }
 }
 
 pub fn App.move_selection(edit self, step: Int) {
   if not @game.parts.is_empty() { @selected = (@selected + step).floor_mod(@game.parts.size) }
 }
 
+pub fn App.choose_column(edit self, column: Column) { @setups[@in_hand].column = column }
+
 pub fn App.move_column(edit self, step: Int) {
-  @column = (@column + step).floor_mod(spare_column + 1)
+  @choose_column((@column() + step).floor_mod(spare_column + 1))
 }
 
 // Tints the map by a fact, which takes over the spare column unless it's on the form.
 pub fn App.choose_fact(edit self, fact: Fact) {
-  if usual_form.facts().find(fact) is some(column) {
-    @column = column
+  if @form().facts().find(fact) is some(column) {
+    @choose_column(column)
   } else {
-    (@column, @spare_fact) = (spare_column, fact)
+    @setups[@in_hand] = Setup { column: spare_column, spare_fact: fact }
   }
 }
 
 pub fn App.step_spare_fact(edit self, step: Int) {
-  at = spare_facts.find(@spare_fact) else panic("the spare column has a spare fact")
+  spare_facts = [Fact.household] + all_facts.filter(fact => not @form().facts().has(fact))
+  at = spare_facts.find(@spare_fact()) else panic("the spare column has a spare fact")
   @choose_fact(spare_facts[(at + step).floor_mod(spare_facts.size)])
+}
+
+pub fn App.take_next_form(edit self) { @in_hand = next_undelivered(@game, @in_hand) }
+
+// The first undelivered form after this one, wrapping around. If there's no other, it's this one.
+fn next_undelivered(game: Game, form: Size) -> Size {
+  require form < game.delivery_days.size
+  claim result < game.delivery_days.size and (game.is_won() or not game.is_delivered(result))
+
+  for later in form + 1..game.delivery_days.size {
+    if not game.is_delivered(later) { return later }
+  }
+
+  game.delivery_days.find_where(day => day is none) else form
 }
 
 pub fn App.visit_selected(edit self) {
@@ -112,6 +152,7 @@ pub fn App.visit_selected(edit self) {
     (@selected, @chart) = (row_last_had(@game, @last_selected), chart_of(@game))
   }
 
+  if @game.is_delivered(@in_hand) { @in_hand = next_undelivered(@game, @in_hand) }
   if @game.outcome() is not :searching { @page = :report }
 }
 
@@ -131,4 +172,4 @@ pub fn App.zoom_out(edit self) {
 }
 
 // After the last country comes the first.
-pub fn App.next_country(edit self) { self = App(@country_number +% 1) }
+pub fn App.next_country(edit self) { self = App(@country_number +% 1, @mode) }

@@ -71,7 +71,7 @@ fn draw_totals(
   end: Int,
   width: Int,
 ) {
-  is_tint = column == app.column
+  is_tint = column == app.column()
   put_right(edit frame, end, 0, fact.heading(), Style {
     ..ink(hue(column), bold: true),
     reverse: is_tint,

@@ -30,7 +30,7 @@ pub fn draw(app: App, columns: Size, rows: Size) -> Frame {
   var frame = paint.blank(columns, rows)
   totals = app.tinted_totals()
   largest = totals.max() else panic("only a street can have no parts")
-  shades = totals.map(total => shade(total, largest, hue(app.column)))
+  shades = totals.map(total => shade(total, largest, hue(app.column())))
   for row in 0..rows {
     for column in 0..columns {
       upper = pixel(app, shades, (column, 2 * row), (columns, 2 * rows))
@@ -157,7 +157,7 @@ fn draw_label(edit frame: Frame, label: Label, style: Style) {
 // Says what the tint stands for, in one row.
 pub fn legend(app: App, columns: Size) -> Frame {
   var frame = paint.blank(columns, 1)
-  tint = hue(app.column)
+  tint = hue(app.column())
   steps = List.filled_by(5, step => run("█", shade(step + 1, 5, tint)))
   labels = [
     run("{app.tint().title()}  ", tint, bold: true),

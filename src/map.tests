@@ -18,7 +18,7 @@ test "each part is tinted by its own total of the chosen fact" {
   app.choose_fact(each(:trade(:beekeeper), :home(:houseboat), :animal(:goose)))
   totals = app.game.parts.map(part => part.total(app.tint().query()))
   largest = totals.max() else panic("there are provinces")
-  expect shades_on(app) == totals.map(total => shade(total, largest, hue(app.column)).color())
+  expect shades_on(app) == totals.map(total => shade(total, largest, hue(app.column())).color())
 }
 
 test "a larger total is brighter, and none looks different from a few" {

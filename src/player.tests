@@ -2,7 +2,7 @@
 import random
 import extra/term_ui as ui
 import extra/tui { Frame }
-import ./app { App }
+import ./app { App, Mode }
 import ./screen { Screen }
 import ./view
 
@@ -10,12 +10,17 @@ pub const up = "\x1b[A"
 pub const down = "\x1b[B"
 pub const right = "\x1b[C"
 pub const back = "\x7f"
+pub const tab = "\t"
 
 pub data Player { app: App, session: ui.Session }
 
 // Returns a player who is past the briefing.
-pub fn Player.new(country_number: u32 = 1, size: (Int, Int) = (80, 24)) -> Player {
-  var app = App(country_number)
+pub fn Player.new(
+  country_number: u32 = 1,
+  size: (Int, Int) = (80, 24),
+  mode: Mode = :plain,
+) -> Player {
+  var app = App(country_number, mode)
   app.page = :search
   Player { app, session: ui.Session.new(size) }
 }
@@ -36,10 +41,17 @@ pub fn Player.keys_to(self, part: Size) -> Text {
   down.repeat((part - @app.selected).floor_mod(@app.game.parts.size))
 }
 
-// Selects the part that the lost household is in, and goes there.
-pub fn Player.goes_right(edit self) -> Text {
-  part = @app.game.right_part(0) else panic("it's off the trail")
+// Selects the part that a form's household is in, and goes there.
+pub fn Player.goes_right(edit self, form: Size = 0) -> Text {
+  part = @app.game.right_part(form) else panic("it's off the trail")
   @types(@keys_to(part) + "\r")
+}
+
+// Goes back as far as it has to, and then straight to a form's door, without taking it in hand.
+pub fn Player.delivers(edit self, form: Size) -> Text {
+  while @app.game.right_part(form) is none { _ = @types(back) }
+  while @app.game.address.size < 6 { _ = @goes_right(form) }
+  @goes_right(form)
 }
 
 // Goes down to a street, changing the facts and the tint on the way, and calls `look` with each

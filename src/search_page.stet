@@ -1,7 +1,7 @@
 // The page where the search happens: the form, the days, the way here, the map and the ledger.
 import extra/tui { Frame, Run }
 import ./app { App }
-import ./household { everyone }
+import ./household { Form, everyone }
 import ./ledger
 import ./map
 import ./street
@@ -9,6 +9,7 @@ import ./paint { alarm, gray, hue, ink, paper, put_right, run }
 
 const header_rows = 2
 const footer_rows = 2
+const postbag_columns = 21
 
 // This leaves a space between the longest country name and the widest totals.
 const min_ledger_columns = 44
@@ -16,9 +17,14 @@ const max_ledger_columns = 62
 
 pub fn draw(app: App, columns: Size, rows: Size) -> Frame {
   var frame = paint.blank(columns, rows)
-  draw_form(edit frame)
+  draw_form(edit frame, app.form())
   draw_days(edit frame, app)
-  frame.put_row(1, 1, way_here(app, columns - 2))
+  if app.mode is :postbag {
+    frame.put_row(1, 1, way_here(app, columns - 3 - postbag_columns))
+    frame.put_row(columns - postbag_columns, 1, postbag(app))
+  } else {
+    frame.put_row(1, 1, way_here(app, columns - 2))
+  }
 
   draw_body(edit frame, app)
 
@@ -53,15 +59,30 @@ fn draw_body(edit frame: Frame, app: App) {
   frame.put_frame(left + map_columns + 1, header_rows, ledger.draw(app, ledger_columns, rows))
 }
 
-fn draw_form(edit frame: Frame) {
+fn draw_form(edit frame: Frame, form: Form) {
   frame.put_row(1, 0, [
     run("Find ", gray),
-    run("a beekeeper", hue(0), bold: true),
+    run(form.trade.phrase, hue(0), bold: true),
     run(", ", gray),
-    run("three children", hue(1), bold: true),
+    run(form.children.phrase, hue(1), bold: true),
     run(" and ", gray),
-    run("a houseboat", hue(2), bold: true),
+    run(form.home.phrase, hue(2), bold: true),
   ])
+}
+
+// The forms' numbers, with brackets around the one in hand and a tick on each that's delivered.
+fn postbag(app: App) -> List<Run> {
+  forms = List.filled_by(app.game.forms().size, form => {
+    if form == app.in_hand {
+      run(" [{form + 1}]", paper, bold: true)
+    } else if app.game.is_delivered(form) {
+      run(" ✓{form + 1} ", hue(3))
+    } else {
+      run("  {form + 1} ", gray)
+    }
+  })
+
+  [run("Tab", paper, bold: true), run(" form", gray)] + forms
 }
 
 fn draw_days(edit frame: Frame, app: App) {
@@ -103,6 +124,13 @@ fn status(app: App) -> Text {
   if part.level is :door {
     if not is_visited {
       return "{part.name}: knocking here with the form takes a day."
+    }
+
+    for at, form in app.game.forms() {
+      if part.total(form.query()) > 0 and app.game.delivery_days[at] is some(day) {
+        who = "{form.trade.phrase} with {form.home.phrase}"
+        return "Form {at + 1} was delivered to {part.name}, {who}, on day {day}."
+      }
     }
 
     return "{part.name} has {part.census.groups[0].household.description()}."

@@ -3,9 +3,9 @@ import random
 import vectors { vec2 }
 import extra/tui { Color }
 import ./game { Game }
-import ./household { Animal, Children, Fact, Home, Query, Trade, usual_form }
+import ./household { Animal, Children, Fact, Home, Query, Trade }
 import ./place { Place }
-import ./player { Player, back }
+import ./player { Player, back, tab }
 import ./screen { Ledger, Picture, Screen, Word, joined }
 
 // The smallest, the usual, the first with bars, one between the ledger's limits, and a large one.
@@ -29,6 +29,26 @@ test "the page is true after any keys" (country: u32, choices: [u8], size: (u8, 
   for choice in choices.first_items(20) {
     screen = player.sees(some_keys[choice % some_keys.size])
     if player.app.page is :search { expect_true_page(player.app, screen) }
+  }
+}
+
+// Most moves are toward one of the three doors, so that forms are delivered in every order.
+test "a postbag's page is true with any form in hand, all the way to the end" {
+  set_time_limit(120s)
+  number = each(0..10)
+  var player = Player(u32(number), windows[number % 4], :postbag), rng = random.new(number)
+  var order: List<Size> = [0, 1, 2]
+  rng.shuffle(edit order)
+  while player.app.page is :search {
+    game = copy player.app.game
+    form = order.first_where(form => not game.is_delivered(form)) else panic("it's not won")
+    part = if rng.chance(0.2) { rng.below(game.parts.size) } else { game.right_part(form) }
+    move = if part is some(row) { player.keys_to(row) + "\r" } else { "{back}" }
+    screen = player.sees(move + tab.repeat(rng.below(3)) + "f".repeat(rng.below(3)))
+    if player.app.page is :search {
+      expect_true_page(player.app, screen)
+      expect days_are_red(screen) == (player.app.game.days_left() <= days_by_leads(player.app))
+    }
   }
 }
 
@@ -93,8 +113,8 @@ fn expect_true_page(app: App, screen: Screen) {
   if 2 * app.game.parts.size <= screen.cells.size - 8 { expect_true_bars(ledger) }
 
   picture = screen.picture()
-  expect joined(picture.legend) == "{facts_of(app)[app.column].title()} none most"
-  expect picture.legend[0].style.color == hue(app.column).color()
+  expect joined(picture.legend) == "{facts_of(app)[app.column()].title()} none most"
+  expect picture.legend[0].style.color == hue(app.column()).color()
   if app.game.here().level is :street {
     expect_true_street(app, screen, picture)
   } else {
@@ -103,7 +123,9 @@ fn expect_true_page(app: App, screen: Screen) {
   }
 }
 
-fn facts_of(app: App) -> List<Fact> { usual_form.facts()[..] + [app.spare_fact] }
+fn form_of(app: App) -> Form { app.game.trail[0].forms[app.in_hand] }
+
+fn facts_of(app: App) -> List<Fact> { form_of(app).facts()[..] + [app.spare_fact()] }
 
 fn totals_of(place: Place, facts: [Fact]) -> List<Int> {
   facts.map(fact => Int(place.total(fact.query())))
@@ -111,24 +133,40 @@ fn totals_of(place: Place, facts: [Fact]) -> List<Int> {
 
 fn was_visited(app: App, part: Size) -> Bool { app.game.visited.has(app.game.address + [part]) }
 
-// This searches the paid places afresh, and doesn't use the game's list of leads.
-fn has_lead_left(app: App, place: Place, address: List<Size>) -> Bool {
-  if not app.game.visited.has(address) { return not totals_of(place, usual_form.facts()).has(0) }
-  if place.level is :door { return false }
+// The days that a form's nearest lead in this place would take, if there's one left. This searches
+// the paid places afresh, and doesn't use the game's list of leads.
+fn nearest_lead(app: App, form: Form, place: Place, address: List<Size>) -> Int? {
+  if totals_of(place, form.facts()).has(0) { return none }
+  if not address.is_empty() and not app.game.visited.has(address) { return 8 - address.size }
+  if place.level is :door { return none }
+  var days = List<Int>()
   for at, part in place.parts() {
-    if has_lead_left(app, part, address + [at]) { return true }
+    if nearest_lead(app, form, part, address + [at]) is some(inner) { days.push(inner) }
   }
 
-  false
+  days.min()
+}
+
+// The days that the undelivered forms' nearest leads would take together.
+fn days_by_leads(app: App) -> Int {
+  var days = 0
+  for at, form in app.game.trail[0].forms {
+    if app.game.delivery_days[at] is none {
+      days += nearest_lead(app, form, app.game.trail[0], []) else panic("its door is untried")
+    }
+  }
+
+  days
 }
 
 fn true_mark(app: App, part: Size) -> Str {
   if not was_visited(app, part) { return "" }
   place = app.game.parts[part]
-  if place.level is :door or has_lead_left(app, place, app.game.address + [part]) { return "✓" }
+  lead = nearest_lead(app, form_of(app), place, app.game.address + [part])
+  if place.level is :door or lead is not none { return "✓" }
 
   // Whatever the rule, a cross mustn't put the player off the right trail.
-  expect place.total(usual_form.query()) == 0
+  expect place.total(form_of(app).query()) == 0
   "✗"
 }
 
@@ -138,14 +176,27 @@ fn expect_true_header(app: App, screen: Screen) {
   has_gauge = app.game.days_allowed <= screen.cells[0].size - 66
   gauge = if has_gauge { "{"●".repeat(left)}{"○".repeat(spent)} " } else { "" }
   days = if left == 1 { "1 day" } else { "{left} days" }
-  expect screen.line(0) == "Find a beekeeper, three children and a houseboat {gauge}{days} left"
+  Form { trade, children, home } = form_of(app)
+  form = "{trade.phrase}, {children.phrase} and {home.phrase}"
+  expect screen.line(0) == "Find {form} {gauge}{days} left"
+
+  var line = screen.line(1), room = screen.cells[1].size
+  if app.mode is :postbag {
+    forms = List.filled_by(3, at => {
+      tick = if app.game.delivery_days[at] is none { "" } else { "✓" }
+      if at == app.in_hand { "[{at + 1}]" } else { "{tick}{at + 1}" }
+    })
+
+    line = "{line.strip_suffix(" Tab form {forms.join(" ")}") else panic("{line}")}"
+    room -= 22
+  }
 
   // A long way loses its first names, and only if the window is narrow.
   way = app.game.trail.map(place => copy place.name).join(" › ")
-  if screen.line(1).strip_prefix("…") is some(rest) {
-    expect way.ends_with(rest) and way.char_count() > screen.cells[1].size - 6
+  if line.strip_prefix("…") is some(rest) {
+    expect way.ends_with(rest) and way.char_count() > room - 6
   } else {
-    expect screen.line(1) == way
+    expect line == way
   }
 }
 
@@ -159,6 +210,12 @@ fn true_status(app: App) -> Text {
     children = Children.all.filter(children => part.total(Query { children }) == 1)[0]
     home = Home.all.filter(home => part.total(Query { home }) == 1)[0]
     animal = Animal.all.filter(animal => part.total(Query { animal }) == 1)[0]
+    if app.game.trail[0].forms.find(Form { trade, children, home }) is some(at) {
+      day = 1 + (app.game.visited.find(app.game.address + [app.selected]) else panic("it's paid"))
+      who = "{trade.phrase} with {home.phrase}"
+      return "Form {at + 1} was delivered to {door}, {who}, on day {day}."
+    }
+
     return "{door} has {trade.phrase}, {children.phrase}, {home.phrase} and {animal.phrase}."
   }
 
@@ -170,10 +227,11 @@ fn true_status(app: App) -> Text {
 fn expect_true_ledger(app: App, ledger: Ledger) {
   (parts, facts) = (app.game.parts, facts_of(app))
   kinds = ["provinces", "counties", "districts", "parishes", "wards", "streets", "doors"]
-  headings = "bees 3 kids boats {app.spare_fact.heading()}"
+  headings = facts.map(fact => "{fact.heading()}").join(" ")
+  if app.in_hand == 0 { expect headings.starts_with("bees 3 kids boats ") }
   kind = if parts.size == 1 { "door" } else { kinds[app.game.address.size] }
   expect ledger.headings == "{parts.size} {kind} {headings}"
-  expect ledger.tinted_heading == facts[app.column].heading()
+  expect ledger.tinted_heading == facts[app.column()].heading()
   expect ledger.sum.name == app.game.here().name
   expect ledger.sum.totals == totals_of(app.game.here(), facts)
 
@@ -209,12 +267,12 @@ fn expect_true_bars(ledger: Ledger) {
 }
 
 fn tinted_totals_of(app: App) -> List<Size> {
-  app.game.parts.map(part => part.total(facts_of(app)[app.column].query()))
+  app.game.parts.map(part => part.total(facts_of(app)[app.column()].query()))
 }
 
 fn shades_of(app: App) -> List<Color> {
   totals = tinted_totals_of(app)
-  totals.map(total => map.shade(total, totals.max() else 0, hue(app.column)).color())
+  totals.map(total => map.shade(total, totals.max() else 0, hue(app.column())).color())
 }
 
 // The part whose shape is under a pixel. A cell has two pixels, one above the other.
@@ -290,7 +348,7 @@ fn expect_true_street(app: App, screen: Screen, picture: Picture) {
   totals = tinted_totals_of(app)
   for at, house in houses {
     door = doors[at]
-    walls = if totals[door] == 1 { hue(app.column) } else { map.shade(0, 1, paper) }
+    walls = if totals[door] == 1 { hue(app.column()) } else { map.shade(0, 1, paper) }
     roof = if door == app.selected { paper } else { walls.toward(paint.night, 35) }
     expect house.style.background == walls.color()
     expect screen.cells[house.row - 1][house.start].style.color == roof.color()

@@ -27,7 +27,7 @@ pub fn draw(app: App, columns: Size, rows: Size) -> Frame {
 
 fn draw_house(edit frame: Frame, app: App, door: Size, total: Size, corner: (Int, Int)) {
   (column, row) = corner
-  walls = map.shade(total, 1, hue(app.column))
+  walls = map.shade(total, 1, hue(app.column()))
   number = "{door + 1}".pad_start(3) + if app.game.has_visited(door) { "✓" } else { " " }
   if door == app.selected {
     frame.put(column, row, "▟██▙", ink(paper))

@@ -62,7 +62,7 @@ fn press(edit app: App, key: Key) {
   spec is_new_game = old app.page is :report and key is :char('n')
   spec is_searching = not before.is_won() and before.visited.size < before.days_allowed
 
-  // The almanac, the briefing, the tints and every other key leave the search as it was.
+  // The almanac, the briefing, the tints, Tab and every other key leave the search as it was.
   claim if not is_visit and not is_back and not is_new_game { app.game == before }
 
   // No key changes the country or the days allowed, until the next game.
@@ -146,9 +146,10 @@ fn press_in_search(edit app: App, key: Key) {
     :down => app.move_selection(1)
     :left => app.move_column(-1)
     :right => app.move_column(1)
-    :char(digit) if digit is '1'..='4' => app.column = Int(digit) - Int('1')
+    :char(digit) if digit is '1'..='4' => app.choose_column(Int(digit) - Int('1'))
     :char('f') => app.step_spare_fact(1)
     :char('F') => app.step_spare_fact(-1)
+    :tab => app.take_next_form()
     :enter => app.visit_selected()
     :escape => app.zoom_out()
     :char('?') => app.page = :briefing
@@ -161,6 +162,7 @@ fn press_in_almanac(edit app: App, selected: Animal, key: Key) {
   match key {
     :up => app.page = :almanac(next_animal(selected, -1))
     :down => app.page = :almanac(next_animal(selected, 1))
+    :tab => app.take_next_form()
     :enter => {
       app.choose_fact(:animal(selected))
       app.page = :search

@@ -1,6 +1,6 @@
 import ./almanac
-import ./household { all_facts, usual_form }
-import ./player { Player, back, down, right, up }
+import ./household { Fact, Form, all_facts, usual_form }
+import ./player { Player, back, down, right, tab, up }
 import ./street
 
 // The four totals on the ledger's row for this place.
@@ -154,7 +154,7 @@ test "a place looks the same after a detour" {
 test "a paid route is retraced by Enter alone, for free" {
   var player = Player(2027)
   first = player.sees("")
-  expect player.sees("\t") == first
+  expect player.sees(tab) == first
   for row in [4, 5, 5] { _ = player.types(player.keys_to(row - 1) + "\r") }
   screen = player.sees(back.repeat(3) + "\r\r\r")
   expect screen.line(1).ends_with(" › Pelenland › Rookholt › Nettlestead")
@@ -252,11 +252,28 @@ test "n does nothing during a search, and follows the last country with the firs
 }
 
 // Enter is here several times so that games get deep, and end.
-const some_keys = ["\r", "\r", "\r", "\r", up, down, right, back, "f", "F", "a", "?", "n", "4", "é"]
+const some_keys = [
+  "\r",
+  "\r",
+  "\r",
+  "\r",
+  up,
+  down,
+  right,
+  back,
+  "f",
+  "F",
+  "a",
+  "?",
+  "n",
+  "4",
+  "é",
+  tab,
+]
 
 test "any keys in any window spend a day at most" (number: u32, choices: [u8], size: (u8, u8)) {
   set_time_limit(120s)
-  var player = Player(number, (80 + size.0 % 100, 20 + size.1 % 40))
+  var player = Player(number, (80 + size.0 % 100, 20 + size.1 % 40), each(:plain, :postbag))
   for choice in choices.first_items(40) {
     key = some_keys[choice % some_keys.size]
     spent = player.app.game.visited.size
@@ -265,4 +282,86 @@ test "any keys in any window spend a day at most" (number: u32, choices: [u8], s
       expect 0 <= player.app.game.visited.size - spent <= if key == "\r" { 1 } else { 0 }
     }
   }
+}
+
+test "Tab does nothing in a plain game, on any page" {
+  var player = Player()
+  screen = player.sees(each("\rjf", "aj", "?"))
+  expect player.sees(tab) == screen and not screen.text.contains("Tab")
+}
+
+test "Tab goes round the forms for free, and each keeps its own tint and last column" {
+  var player = Player(each(0, 1, u32.max_value()), (80, 20), :postbag)
+  first = player.sees("fjj")
+  expect first.line(0).starts_with("Find a beekeeper, three children and a houseboat ")
+  expect first.ledger().headings.ends_with(" cats") and first.line(1).ends_with(" [1] 2 3")
+
+  second = player.sees(tab)
+  Form { trade, children, home } = player.app.game.forms()[1]
+  ledger = second.ledger()
+  expect second.line(0).starts_with("Find {trade.phrase}, {children.phrase} and {home.phrase} ")
+  expect ledger.headings == "7 provinces {trade.heading} {children.heading} {home.heading} homes"
+  expect ledger.entries[2].is_selected and ledger.tinted_heading == trade.heading
+  expect second.line(1).ends_with(" 1 [2] 3")
+  for column, sum in ledger.sum.totals {
+    expect ledger.entries.sum(entry => entry.totals[column]) == sum
+  }
+
+  changed = player.sees("ff3")
+  expect player.sees(tab + tab) == first and player.app.game.visited.is_empty()
+  expect player.sees(tab) == changed
+}
+
+test "every fact can be reached with f, whichever form is in hand" {
+  var player = Player(1, mode: :postbag)
+  _ = player.types(tab.repeat(each(1, 2)))
+  var seen = List<Fact>()
+  for _ in all_facts {
+    _ = player.types("f")
+    seen.push(player.app.tint())
+  }
+
+  expect Set.of(seen + player.app.columns()[..3]) == Set.of(all_facts + [Fact.household])
+}
+
+test "Tab in the almanac changes the form that Enter tints for, and in the briefing does nothing" {
+  var player = Player(1, mode: :postbag)
+  expect player.sees("?{tab}\r").line(1).ends_with(" [1] 2 3")
+  expect player.sees("aj{tab}\r").ledger().tinted_heading == "dogs" and player.app.in_hand == 1
+  expect player.sees(tab + tab).ledger().headings.ends_with(" homes")
+}
+
+test "a knock delivers a form that isn't in hand, once, and Tab then skips it" {
+  var player = Player(1, (80, 20), :postbag)
+  _ = player.delivers(2)
+  screen = player.sees("")
+  expect screen.line(18).starts_with("Form 3 was delivered to No. {player.app.selected + 1}, ")
+  expect screen.line(0).ends_with(" 17 days left") and screen.line(1).ends_with(" [1] 2 ✓3")
+  expect player.sees(tab).line(1).ends_with(" 1 [2] ✓3")
+  expect player.sees(tab) == screen and player.sees("\r") == screen
+}
+
+test "delivering the form in hand brings the next undelivered one to hand" {
+  cases: List<(List<Size>, Size, Text)> = [
+    ([], 0, "✓1 [2] 3"),
+    ([], 1, "1 ✓2 [3]"),
+    ([], 2, "[1] 2 ✓3"),
+    ([1], 0, "✓1 ✓2 [3]"),
+  ]
+
+  (earlier, held, forms) = each(cases)
+  var player = Player(1, mode: :postbag)
+  for form in earlier { _ = player.delivers(form) }
+  _ = player.types(tab.repeat(held))
+  expect player.delivers(held).contains("Form {held + 1} was delivered to ")
+  expect player.sees("").line(1).ends_with(forms) and player.app.game.here().level is :street
+}
+
+test "a wrong turn for one form may be the way to another" {
+  var player = Player(1, mode: :postbag)
+  for _ in 0..3 { _ = player.goes_right(1) }
+  expect player.sees("").ledger().entries.all(entry => entry.totals[..3].has(0))
+  expect player.sees(back).ledger().entries.any(entry => entry.is_selected and entry.mark == "✗")
+  expect player.sees(tab).ledger().entries.any(entry => entry.is_selected and entry.mark == "✓")
+  expect player.types("\r").contains(" 21 days left")
 }
