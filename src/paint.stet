@@ -51,6 +51,16 @@ pub fn run(text: Str, color: Rgb, bold: Bool = false) -> Run {
   Run { text, style: ink(color, bold) }
 }
 
+// What's printed on a census form, and what was filled in.
+pub const printed = ink(night.toward(gray, 60), background: paper)
+pub const written = ink(night, bold: true, background: paper)
+
+pub fn blank_card(columns: Size, rows: Size) -> Frame {
+  var card = Frame.new((columns, rows))
+  for row in 0..rows { card.put(0, row, " ".repeat(columns), printed) }
+  card
+}
+
 pub fn blank(columns: Size, rows: Size) -> Frame {
   var frame = Frame.new((columns, rows))
   for row in 0..rows { frame.put(0, row, " ".repeat(columns), ink(paper)) }
@@ -60,6 +70,19 @@ pub fn blank(columns: Size, rows: Size) -> Frame {
 // Writes text that ends just before column `end`.
 pub fn put_right(edit frame: Frame, end: Int, row: Int, text: Str, style: Style) {
   frame.put(end - text.char_count(), row, text, style)
+}
+
+// Wraps paragraphs at the frame's right edge, with a blank row after each.
+pub fn put_paragraphs(edit frame: Frame, left: Size, top: Size, paragraphs: [Text]) {
+  var row = top
+  for paragraph in paragraphs {
+    for line in tui.wrap([run(paragraph, paper)], frame.columns - left) {
+      frame.put_row(left, row, line)
+      row += 1
+    }
+
+    row += 1
+  }
 }
 
 // Lists keys and what they do on the bottom row.

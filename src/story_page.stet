@@ -1,9 +1,9 @@
-// The pages of prose: the briefing before a search, and the report after it.
+// A plain game's pages of prose: the briefing before a search, and the report after it.
 import extra/tui { Frame }
 import ./app { App }
 import ./game
 import ./household { everyone }
-import ./paint { Rgb, alarm, gray, hue, ink, night, paper, run }
+import ./paint { Rgb, alarm, hue, ink, paper, printed, written }
 
 const card_columns = 30
 const prose_columns = 45
@@ -74,25 +74,14 @@ fn how_close(app: App, solved: game.Game) -> Text {
 // Returns a sheet with a title and paragraphs, and room for the form on their left.
 fn story(title: Str, color: Rgb, paragraphs: [Text]) -> Frame {
   left = card_columns + 3
-  var sheet = paint.blank(left + prose_columns, paint.sheet_rows), row = 2
+  var sheet = paint.blank(left + prose_columns, paint.sheet_rows)
   sheet.put(left, 0, title, ink(color, bold: true))
-  for paragraph in paragraphs {
-    for line in tui.wrap([run(paragraph, paper)], prose_columns) {
-      sheet.put_row(left, row, line)
-      row += 1
-    }
-
-    row += 1
-  }
-
+  paint.put_paragraphs(edit sheet, left, 2, paragraphs)
   sheet
 }
 
 fn form_card(app: App, animal: Str, address: [Text]) -> Frame {
-  var card = Frame.new((card_columns, 17))
-  (printed, written) =
-    (ink(night.toward(gray, 60), background: paper), ink(night, bold: true, background: paper))
-  for row in 0..card.rows { card.put(0, row, " ".repeat(card_columns), printed) }
+  var card = paint.blank_card(card_columns, 17)
   card.put(2, 1, "CENSUS OF {app.game.country().name.upper_ascii()}", written)
   card.put(2, 2, "Country no. {app.country_number}", printed)
   card.put(2, 3, "─".repeat(card_columns - 4), printed)

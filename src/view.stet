@@ -5,6 +5,7 @@ import ./almanac_page
 import ./app { App }
 import ./game { matches_in }
 import ./household { Animal }
+import ./postbag_page
 import ./search_page
 import ./story_page
 
@@ -48,6 +49,8 @@ fn key_in(event: Event) -> Key? {
 
 fn page(app: App, columns: Size, rows: Size) -> Frame {
   match app.page {
+    :briefing if app.mode is :postbag => postbag_page.briefing(app, columns, rows)
+    :report if app.mode is :postbag => postbag_page.report(app, columns, rows)
     :briefing => story_page.briefing(app, columns, rows)
     :report => story_page.report(app, columns, rows)
     :search => search_page.draw(app, columns, rows)
