@@ -1,4 +1,4 @@
-// one-household [COUNTRY]
+// one-household [--postbag] [COUNTRY]
 //
 // A search for one household in an invented country, played on the terminal.
 import cli
@@ -12,6 +12,8 @@ import ./view
 // Find the one household in millions that a lost census form belongs to.
 data Options {
   country: u32?,  // the number of the country to play, or a random one if left out
+  // deliver three forms by one deadline, and switch between them with Tab
+  postbag: Bool,
 }
 
 Options is cli.Cli { country as "COUNTRY" }
@@ -39,7 +41,8 @@ fn run_on_screen(edit app: App) -> ui.Ending {
 
 fn main() -> u8 {
   options = cli.read<Options>("one-household") catch e { return cli.report(e) }
-  var app = App(options.country else u32(Random.below(random_countries)))
+  number = options.country else u32(Random.below(random_countries))
+  var app = App(number, if options.postbag { :postbag } else { :plain })
   ending = run_on_screen(edit app) catch e {
     return io.report(1, "one-household: can't use the terminal: {e}")
   }

@@ -16,7 +16,7 @@ test "q quits, and the terminal is put back" {
   Stdin.after(1s, "j")
   Stdin.after(2s, "q")
   expect main() == 0 and Terminal.mode is :normal
-  expect Stdout.out.contains("beekeeper")
+  expect Stdout.out.contains("beekeeper") and not Stdout.out.contains("POSTBAG")
 }
 
 test "Ctrl-C isn't a success" {
@@ -42,6 +42,20 @@ test "a number chooses the country" {
   Env.arguments = ["4294967295"]
   Stdin.after(1s, "q")
   expect main() == 0 and Stdout.out.contains("4294967295")
+}
+
+test "--postbag gives a postbag, with or without a number" {
+  run_as_written()
+  lines: List<List<Text>> = [
+    ["--postbag"],
+    ["--postbag", "4294967295"],
+    ["4294967295", "--postbag"],
+  ]
+  arguments = each(lines)
+  Env.arguments = arguments
+  Stdin.after(1s, "q")
+  expect main() == 0 and Stdout.out.contains("POSTBAG")
+  expect Stdout.out.contains("4294967295") == (arguments.size == 2)
 }
 
 test "a country's number has to be in range" {
