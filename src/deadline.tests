@@ -1,4 +1,4 @@
-import ./player { Player, back, down }
+import ./player { Player, back, down, tab }
 import ./screen { Entry }
 
 test "the days allowed are more than the clerk needs, and never fewer than usual" {
@@ -35,24 +35,44 @@ fn reads_ledger(edit player: Player, keys: Str) -> List<Entry> {
   }
 }
 
+// The rows of the ledger for the form in hand, each with the matches that it would have if its
+// traits were mixed at random. The households are `steps` facts before the form's animal.
+fn weighs_rows(edit player: Player, steps: Size) -> List<(Entry, F64)> {
+  homes = Map.of(reads_ledger(edit player, "F".repeat(steps)), row => (row.name, row.totals[3]))
+  reads_ledger(edit player, "f".repeat(steps)).map(row => {
+    households = F64(homes[row.name])
+    var matches = households
+    for total in row.totals { matches *= F64(total) / households }
+    (row, matches)
+  })
+}
+
 // Plays until the game is over, and returns the report.
 fn plays_by_the_screen(edit player: Player) -> Text {
-  // The households are this many facts before the animal, in the last column.
-  steps = reads_almanac(edit player) + 1
+  form_count = if player.types("").contains("Tab form") { 3 } else { 1 }
+  var steps = List<Size>()
+  for _ in 0..form_count {
+    steps.push(reads_almanac(edit player) + 1)
+    _ = player.types(tab)
+  }
+
   var screen = player.types("")
   while screen.contains(" left") {
-    homes = Map.of(reads_ledger(edit player, "F".repeat(steps)), row => (row.name, row.totals[3]))
-    leads = reads_ledger(edit player, "f".repeat(steps))
-      .filter(row => row.mark == "" and not row.totals[..3].has(0))
-    best = leads.max_by(row => {
-      households = F64(homes[row.name])
-      var matches = households
-      for total in row.totals { matches *= F64(total) / households }
-      matches
-    })
+    in_hand = [0, 1, 2].find_where(form => screen.contains("[{form + 1}]")) else 0
+    var rows = weighs_rows(edit player, steps[in_hand])
+    if screen.contains("7 provinces") or screen.contains("7 counties") {
+      for other in 1..form_count {
+        _ = player.types(tab)
+        for at, (_, matches) in weighs_rows(edit player, steps[other]) { rows[at].1 *= matches }
+      }
 
+      _ = player.types(tab)
+    }
+
+    leads = rows.filter(((row, _)) => row.mark != "✗" and not row.totals[..3].has(0))
+    best = leads.max_by(((_, matches)) => matches)
     screen = player.types("")
-    if best is some(row) {
+    if best is some((row, _)) {
       // The status line begins with the name of the selected place or door.
       while not [" {row.name} is ", " {row.name}: "].any(start => screen.contains("\n{start}")) {
         screen = player.types(down)
@@ -88,4 +108,16 @@ test "that's so in the hardest countries too" {
   countries: List<(u32, Int)> = [(2027, 11), (2325, 16), (3415, 18), (23702, 19), (26136, 23)]
   (country, days) = each(countries)
   expect days_by_the_screen(country) == days
+}
+
+// Postbag 27297 is the hardest of the first 32,000. In 6 and 102, two households share a parish or
+// a ward.
+test "someone who only reads the screen delivers a postbag in just the clerk's days" {
+  set_time_limit(120s)
+  var player = Player(each(0, 1, 2, 3, 4, 5, 6, 7, 55, 102, 221, 27297), mode: :postbag)
+  report = plays_by_the_screen(edit player)
+  [taken, allowed, clerks] =
+    report.replace(".", "").words().filter_map(word => word.to_int()) else panic("{report}")
+  expect report.starts_with("ALL THREE DELIVERED") and taken == clerks
+  expect allowed == max(24, taken + 1)
 }
