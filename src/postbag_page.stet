@@ -41,7 +41,7 @@ pub fn report(app: App, columns: Size, rows: Size) -> Frame {
   var card = blank_card(app, 13)
   for form in 0..app.game.forms().size { fill_in(edit card, 2 + 4 * form, app, form) }
 
-  days = "You took {app.game.visited.size} of your {app.game.days_allowed} days. The office clerk, reading the same totals, needs {app.clerks_days}."
+  days = "You took {app.game.visited.size} of your {app.game.days_allowed} days. The office clerk, reading the same totals, needs {app.clerks_days} days."
   sheet = if app.game.is_won() {
     story("ALL THREE DELIVERED", hue(3), card, [days])
   } else {

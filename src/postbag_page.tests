@@ -80,7 +80,7 @@ test "the third delivery wins, even on the last day" {
   story = player.sees("").story()
   expect story.form == card_of(player.app, [17 + wasted, 7, 12 + wasted])
   expect story.prose
-    == "ALL THREE DELIVERED You took {17 + wasted} of your 24 days. The office clerk, reading the same totals, needs {player.app.clerks_days}."
+    == "ALL THREE DELIVERED You took {17 + wasted} of your 24 days. The office clerk, reading the same totals, needs {player.app.clerks_days} days."
   expect_next_postbag(edit player, next)
 }
 
@@ -94,7 +94,7 @@ test "if the last day delivers only the second, the count has closed" {
   story = player.sees("").story()
   expect story.form == card_of(player.app, [24, none, 7])
   expect story.prose
-    == "THE COUNT HAS CLOSED You took 24 of your 24 days. The office clerk, reading the same totals, needs {player.app.clerks_days}."
+    == "THE COUNT HAS CLOSED You took 24 of your 24 days. The office clerk, reading the same totals, needs {player.app.clerks_days} days."
   expect_next_postbag(edit player, next)
 }
 
