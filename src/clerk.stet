@@ -2,7 +2,7 @@
 // the clerk knows of a country comes from the desk.
 import ./almanac
 import ./desk { Desk, game_at }
-import ./game { is_playable, matches_in }
+import ./game { is_playable, keeps_deliveries, matches_in }
 import ./household { Fact }
 
 pub fn search(edit desk: Desk) {
@@ -28,7 +28,15 @@ fn search_by(edit desk: Desk, clues: [List<Fact>]) {
   claim if is_playable(game_at(desk).trail[0]) { game_at(desk).outcome() is not :searching }
 
   for form in 0..desk.forms().size {
+    invariant if is_playable(game_at(desk).trail[0]) and desk.is_searching() {
+      every earlier in 0..form { desk.is_delivered(earlier) }
+    }
+
     while is_looking_for(desk, form) {
+      invariant if is_playable(game_at(desk).trail[0]) and desk.is_searching() {
+        every earlier in 0..form { desk.is_delivered(earlier) }
+      }
+
       decreases game_at(desk).address.size
 
       search_here(edit desk, form, clues)
@@ -48,18 +56,25 @@ fn is_looking_for(desk: Desk, form: Size) -> Bool {
 // ends where it began, unless it delivers the form or the count closes.
 fn search_here(edit desk: Desk, form: Size, clues: [List<Fact>]) {
   require form < desk.forms().size
+  proved require is_looking_for(desk, form)
   spec before = old game_at(desk)
+  spec lost = before.trail[0].forms[form]
   claim game_at(desk).trail[0] == before.trail[0]
     and game_at(desk).days_allowed == before.days_allowed
+  claim keeps_deliveries(before, game_at(desk))
   claim if is_looking_for(desk, form) {
-    game_at(desk).trail == before.trail
-      and matches_in(before.trail[before.address.size], before.trail[0].forms[form]) == 0
+    game_at(desk).trail == before.trail and matches_in(before.trail[before.address.size], lost) == 0
   }
 
   decreases 7 - game_at(desk).trail[game_at(desk).address.size].level.depth
 
   is_street = desk.part_level() is :door
-  for part in leads_in_order(desk, form, clues) {
+  leads = leads_in_order(desk, form, clues)
+  for tried, part in leads {
+    invariant is_looking_for(desk, form) and keeps_deliveries(before, game_at(desk))
+    invariant game_at(desk).trail == before.trail and game_at(desk).parts == before.parts
+    invariant every lead in leads[..tried] { matches_in(before.parts[lead], lost) == 0 }
+
     desk.visit(part)
     if is_looking_for(desk, form) and not is_street { search_here(edit desk, form, clues) }
     if not is_looking_for(desk, form) { return }

@@ -58,6 +58,11 @@ pub type Game {
 
 pub spec fn matches_in(place: Place, form: Form) -> Int { tally(place.census.groups, form.query()) }
 
+pub spec fn keeps_deliveries(before: Game, after: Game) -> Bool {
+  before.delivery_days.size == after.delivery_days.size
+    and every form, day in before.delivery_days { day is none or after.delivery_days[form] == day }
+}
+
 pub fn Game.new(take country: Place, days_allowed: Size) -> Game {
   claim result.trail == [country] and result.days_allowed == days_allowed
   claim result.visited.is_empty() and result.delivery_days.all(day => day is none)
@@ -235,13 +240,47 @@ pub fn go_straight(country: Place, days_allowed: Size, order: [Size]) -> Game {
     every form in order { result.is_delivered(form) }
   }
 
+  spec is_fair = is_playable(country) and days_allowed >= fewest_days * order.size
   var search = Game(country, days_allowed)
-  for form in order {
-    for _ in 0..search.address.size { search.zoom_out() }
-    for _ in 0..fewest_days {
-      if search.right_part(form) is some(part) { search.visit(part) }
+  for done, form in order {
+    invariant search.trail[0] == country and search.days_allowed == days_allowed
+    invariant search.visited.size <= fewest_days * done
+    invariant if is_fair {
+      every earlier in order[..done] { search.is_delivered(earlier) }
     }
+
+    go_to_door(edit search, form)
   }
 
   search
+}
+
+fn go_to_door(edit search: Game, form: Size) {
+  require form < search.forms().size
+  spec before = old search
+  spec is_fair = is_playable(before.trail[0]) and before.days_left() >= fewest_days
+  claim search.trail[0] == before.trail[0] and search.days_allowed == before.days_allowed
+  claim search.visited.size <= before.visited.size + fewest_days
+    and keeps_deliveries(before, search)
+  claim if is_fair { search.is_delivered(form) }
+
+  for steps in 0..search.address.size {
+    invariant search.visited == before.visited and search.delivery_days == before.delivery_days
+    invariant if search.outcome() is :searching {
+      search.address.size == before.address.size - steps
+    }
+
+    search.zoom_out()
+  }
+
+  for day in 0..fewest_days {
+    invariant search.visited.size <= before.visited.size + day and keeps_deliveries(before, search)
+    invariant if is_fair and not search.is_delivered(form) {
+      day < fewest_days
+        and search.trail[search.address.size].level.depth == day
+        and matches_in(search.trail[search.address.size], before.trail[0].forms[form]) > 0
+    }
+
+    if search.right_part(form) is some(part) { search.visit(part) }
+  }
 }

@@ -34,6 +34,7 @@ pub proof fn neighbors_are_together(game: Game, depth: Int, form: Form) {
 
   if depth > 0 {
     neighbors_are_together(game, depth - 1, form)
+    same_forms(game, depth - 1)
     matches_above(game, depth, form)
   }
 }
@@ -46,6 +47,13 @@ proof fn at_a_street(game: Game, door: Size, form: Form) {
   claim game.address.size == 6 and matches_in(game.trail[6], form) > 0
 
   level_follows_depth(game, game.address.size)
+}
+
+proof fn same_forms(game: Game, depth: Int) {
+  require 0 <= depth <= game.address.size
+  claim game.trail[depth].forms == game.trail[0].forms
+
+  if depth > 0 { same_forms(game, depth - 1) }
 }
 
 proof fn level_follows_depth(game: Game, depth: Int) {

@@ -47,7 +47,12 @@ pub fn invent(forms: [Form], edit rng: Rng) -> Census {
 
   population = F64(rng.between(2_200_000, 2_700_000))
   var likings = List<Liking>(), groups = List<Group>()
-  for form in forms {
+  for done, form in forms {
+    invariant every at, other in forms {
+      tally(groups, other.query()) == (if at < done { 1 } else { 0 })
+        and tally(groups, other.kin()) == (if at < done { 3 } else { 0 })
+    }
+
     own_likings = invent_likings(form, edit rng)
     groups.append(invent_kin(form, own_likings[0].animal, edit rng))
     likings.append(own_likings)
@@ -55,6 +60,10 @@ pub fn invent(forms: [Form], edit rng: Rng) -> Census {
 
   shares = shares_for(forms)
   for household in every_household() {
+    invariant every form in forms {
+      tally(groups, form.query()) == 1 and tally(groups, form.kin()) == 3
+    }
+
     if not has_rare_trade_and_home(household, forms) {
       share = frequency(household, shares, likings)
       groups.push(Group {

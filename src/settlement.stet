@@ -42,19 +42,31 @@ data Character {
   animals: List<F64>,
 }
 
-pub spec fn keeps_neighbors_together(census: Census, forms: [Form], rows: [List<Size>]) -> Bool {
-  every form in forms {
-    if tally(census.groups, form.query()) > 0 {
-      any chosen in 0..part_count {
-        sends_all(census.groups, rows, form.kin(), chosen, part_count)
-      }
+// The weights send each lost household that lives here to the part that's chosen for it, with its
+// kin.
+pub spec fn follows(rows: [List<Size>], census: Census, forms: [Form], chosen: [Size?]) -> Bool {
+  chosen.size == forms.size and every at, form in forms {
+    if chosen[at] is some(part) {
+      sends_all(census.groups, rows, form.kin(), part, part_count)
+    } else {
+      tally(census.groups, form.query()) == 0
     }
+  }
+}
+
+pub spec fn is_spread(chosen: [Size?], spread: Spread) -> Bool {
+  every i, a in chosen {
+    every j, b in chosen { i == j or a is none or b is none or may_go(spread, a == b) }
   }
 }
 
 // Returns a row for each of the census's groups, with a weight for each part.
 pub fn weights(census: Census, forms: [Form], spread: Spread, edit rng: Rng) -> List<List<Size>> {
-  claim if are_distinct(forms) { keeps_neighbors_together(census, forms, result) }
+  claim if are_distinct(forms) {
+    any chosen: List<Size?> {
+      follows(result, census, forms, chosen) and is_spread(chosen, spread)
+    }
+  }
 
   // Households that go together need a part that's a lead for all of them.
   grounds = if spread is :together {
@@ -74,7 +86,9 @@ pub fn weights(census: Census, forms: [Form], spread: Spread, edit rng: Rng) -> 
 
   var whole_rows = rows.map(row => row.map(share => whole_weight(share)))
   lost_rows = forms.map(form => lost_row(whole_rows, census, form))
-  keep_neighbors_together(edit whole_rows, census, forms, choose_parts(lost_rows, spread, edit rng))
+  chosen = choose_parts(lost_rows, spread, edit rng)
+  keep_neighbors_together(edit whole_rows, census, forms, chosen)
+  prove if are_distinct(forms) { follows(whole_rows, census, forms, chosen) }
   whole_rows
 }
 
@@ -191,13 +205,15 @@ fn lost_row(rows: [List<Size>], census: Census, form: Form) -> List<Size>? {
 
 // Chooses a part for each lost household that lives in this place.
 fn choose_parts(lost_rows: [List<Size>?], spread: Spread, edit rng: Rng) -> List<Size?> {
-  claim result.size == lost_rows.size
+  claim result.size == lost_rows.size and is_spread(result, spread)
   claim every at, chosen in result {
     if chosen is some(part) { part < part_count } else { lost_rows[at] is none }
   }
 
   var chosen = List<Size?>()
   for at, row in lost_rows {
+    invariant is_spread(chosen, spread)
+
     if row is none {
       chosen.push(none)
       continue
@@ -235,7 +251,24 @@ fn keep_neighbors_together(
   forms: [Form],
   chosen: [Size?],
 ) {
+  proved require rows.size == census.groups.size, chosen.size == forms.size
+  proved require every part in chosen { (part else 0) < part_count }
+  claim if are_distinct(forms) {
+    every at, form in forms {
+      if chosen[at] is some(part) { sends_all(census.groups, rows, form.kin(), part, part_count) }
+    }
+  }
+
   for at, group in census.groups {
+    invariant rows.size == census.groups.size
+    invariant if are_distinct(forms) {
+      every own, form in forms {
+        if chosen[own] is some(part) {
+          sends_all(census.groups[..at], rows[..at], form.kin(), part, part_count)
+        }
+      }
+    }
+
     form = forms.find_where(form => form.kin().matches(group.household)) else continue
     if chosen[form] is some(part) {
       rows[at] = List.filled_by(part_count, column => Size(if column == part { 1 } else { 0 }))
