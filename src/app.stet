@@ -51,7 +51,7 @@ pub type App {
 pub fn App.new(country_number: u32, mode: Mode = :plain) -> App {
   claim result.game.visited.is_empty() and result.game.days_allowed > result.clerks_days
   claim result.page is :briefing and result.game.delivery_days.all(day => day is none)
-  claim result.in_hand == 0 and result.game.trail[0].forms[0] == usual_form
+  claim result.mode == mode and result.in_hand == 0 and result.game.trail[0].forms[0] == usual_form
   claim result.game.trail[0].forms.size == if mode is :plain { 1 } else { 3 }
 
   // The clerk has delivered every form in this very country, and the days follow from that search.
@@ -132,10 +132,19 @@ pub fn App.step_spare_fact(edit self, step: Int) {
 
 pub fn App.take_next_form(edit self) { @in_hand = next_undelivered(@game, @in_hand) }
 
-// The first undelivered form after this one, wrapping around. If there's no other, it's this one.
+// Counting on from `held`, and wrapping around, `next` is the first form that isn't delivered.
+pub spec fn is_next_undelivered(game: Game, held: Int, next: Int) -> Bool {
+  every form, day in game.delivery_days {
+    is_passed = if held < next { held < form < next } else { form > held or form < next }
+    if form == next { day is none } else { not is_passed or day is not none }
+  }
+}
+
+// If no other form is left, it's the same one.
 fn next_undelivered(game: Game, form: Size) -> Size {
   require form < game.delivery_days.size
-  claim result < game.delivery_days.size and (game.is_won() or not game.is_delivered(result))
+  claim result < game.delivery_days.size
+    and (game.is_won() or is_next_undelivered(game, form, result))
 
   for later in form + 1..game.delivery_days.size {
     if not game.is_delivered(later) { return later }

@@ -117,6 +117,10 @@ pub fn Game.is_delivered(self, form: Size) -> Bool { @delivery_days[form] is not
 pub fn Game.is_won(self) -> Bool { @delivery_days.all(day => day is not none) }
 
 pub fn Game.outcome(self) -> Outcome {
+  // It's won when every form is delivered, even with no days left, and only then.
+  claim (result is :delivered)
+    == every form in 0..@trail[0].forms.size { @delivery_days[form] is not none }
+
   if @is_won() { :delivered } else if @days_left() == 0 { :count_closed } else { :searching }
 }
 

@@ -39,6 +39,27 @@ pub proof fn neighbors_are_together(game: Game, depth: Int, form: Form) {
   }
 }
 
+// The county of one lost household has all of the others, and its street has none of them.
+pub proof fn one_county_and_different_streets(game: Game, form: Form, other: Form) {
+  require is_playable(game.trail[0]), are_distinct(game.trail[0].forms)
+  require game.trail[0].forms.has(form), game.trail[0].forms.has(other), other != form
+  require game.address.size == 6, matches_in(game.trail[6], form) > 0
+  claim game.trail[2].level is :county and matches_in(game.trail[2], other) == 1
+  claim game.trail[6].level is :street and matches_in(game.trail[6], other) == 0
+
+  prove every depth in 0..=6 {
+    game.trail[depth].level.depth == depth
+      and game.trail[depth].forms == game.trail[0].forms
+      and matches_in(game.trail[depth], form) > 0
+  } by {
+    level_follows_depth(game, depth)
+    same_forms(game, depth)
+    matches_above(game, depth, form)
+  }
+
+  prove matches_in(game.trail[1], other) == 1
+}
+
 proof fn at_a_street(game: Game, door: Size, form: Form) {
   require game.trail[0].level is :country
   require door < game.parts.size,

@@ -103,13 +103,45 @@ pub fn Place.parts(self) -> List<Place> {
     }
   }
 
+  // Down to their county, the lost households go together. No two of them go to one street.
+  claim if are_distinct(@forms) {
+    every form in @forms {
+      every other in @forms {
+        every part in result {
+          if other != form and tally(part.census.groups, form.query()) > 0 {
+            if part.level is :province | :county {
+              tally(part.census.groups, other.query()) == tally(@census.groups, other.query())
+            } else if part.level is :street {
+              tally(part.census.groups, other.query()) == 0
+            } else {
+              true
+            }
+          }
+        }
+      }
+    }
+  }
+
   var rng = random.new(@seed)
   level = level_below(@level)
   censuses = if level is :door {
     @census.one_by_one(edit rng)
   } else {
     weights = settlement.weights(@census, @forms, spread_among(level), edit rng)
-    @census.share_out(settlement.part_count, weights, edit rng)
+    shared_out = @census.share_out(settlement.part_count, weights, edit rng)
+    prove if are_distinct(@forms) {
+      every form in @forms {
+        every other in @forms {
+          every part in shared_out {
+            if other != form and tally(part.groups, form.query()) > 0 and level is :street {
+              tally(part.groups, other.query()) == 0
+            }
+          }
+        }
+      }
+    }
+
+    shared_out
   }
 
   part_names = name_parts(level, censuses.size, @name, edit rng)

@@ -2,7 +2,7 @@
 import extra/term_ui as ui
 import extra/tui { Event, Frame, Key }
 import ./almanac_page
-import ./app { App }
+import ./app { App, is_next_undelivered }
 import ./game { matches_in }
 import ./household { Animal }
 import ./postbag_page
@@ -106,6 +106,22 @@ fn press(edit app: App, key: Key) {
     }
   }
 
+  // Tab takes the next undelivered form, and so does delivering the one in hand. Nothing else
+  // changes it.
+  spec held = old app.in_hand
+  spec is_tab = key is :tab and old app.page is :search | :almanac(_)
+  claim if not is_new_game and not app.game.is_won() {
+    if is_tab or app.game.is_delivered(held) {
+      is_next_undelivered(app.game, held, app.in_hand)
+    } else {
+      app.in_hand == held
+    }
+  }
+
+  claim if is_tab {
+    app.selected == old app.selected and app.page == old app.page
+  }
+
   claim if not is_searching and not is_new_game { app.game == before }
 
   // The report appears as soon as the search is over, and never sooner, since it has the address.
@@ -113,7 +129,9 @@ fn press(edit app: App, key: Key) {
     (app.page is :report) == (app.game.is_won() or app.game.visited.size == app.game.days_allowed)
   }
 
-  claim if is_new_game { app.game.visited.is_empty() and app.page is :briefing }
+  claim if is_new_game {
+    app.game.visited.is_empty() and app.page is :briefing and app.mode == old app.mode
+  }
 
   match app.page {
     :briefing => press_in_briefing(edit app, usual_key(key))
