@@ -1,7 +1,7 @@
 // The state of the interface, and what the player can do to it. It knows nothing about drawing.
 import ./chart { Chart }
 import ./deadline
-import ./game { Address, Game, fewest_days, is_playable }
+import ./game { Address, Game, fewest_days, is_playable, matches_in }
 import ./household { Animal, Fact, Form, all_facts, usual_form }
 import ./place { Place, is_whole_country }
 
@@ -102,6 +102,14 @@ pub fn App.selected_part(self) -> read Place? { @game.parts.get(@selected) }
 
 // What goes before the name of a part that's been paid for.
 pub fn App.mark(self, part: Size) -> Str {
+  require part < @game.parts.size
+
+  // A cross never marks the place where the household of the form in hand lives.
+  claim if not @game.is_won()
+      and matches_in(@game.parts[part], @game.trail[0].forms[@in_hand]) > 0 {
+    result != "✗"
+  }
+
   if @game.is_exhausted(part, @in_hand) { "✗" } else if @game.has_visited(part) { "✓" } else { "" }
 }
 

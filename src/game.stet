@@ -56,6 +56,9 @@ pub type Game {
   // A door is knocked on, and never entered.
   claim every depth in 1..@trail.size { @trail[depth].level is not :door }
 
+  // No trail to an undelivered form's household goes cold.
+  claim keeps_leads(@trail[0], @visited, @leads, @delivery_days)
+
 pub spec fn matches_in(place: Place, form: Form) -> Int { tally(place.census.groups, form.query()) }
 
 pub spec fn keeps_deliveries(before: Game, after: Game) -> Bool {
@@ -78,9 +81,30 @@ pub fn Game.new(take country: Place, days_allowed: Size) -> Game {
 }
 
 fn leads_among(parts: [Place], address: Address, forms: [Form]) -> List<Lead> {
+  // The part where a form's household lives is always one of its leads.
+  claim every at, part in parts {
+    every form, lost in forms {
+      if matches_in(part, lost) > 0 { has_lead(result, form, address + [at]) }
+    }
+  }
+
   var leads = List<Lead>()
   for at, part in parts {
+    invariant every done in 0..at {
+      every form, lost in forms {
+        if matches_in(parts[done], lost) > 0 { has_lead(leads, form, address + [done]) }
+      }
+    }
+
     for form in 0..forms.size {
+      invariant every done in 0..=at {
+        every earlier, lost in forms {
+          if (done < at or earlier < form) and matches_in(parts[done], lost) > 0 {
+            has_lead(leads, earlier, address + [done])
+          }
+        }
+      }
+
       if forms[form].facts().all(fact => part.total(fact.query()) > 0) {
         leads.push(Lead { form, address: address + [at] })
       }
@@ -129,9 +153,19 @@ pub fn Game.has_visited(self, part: Size) -> Bool { @visited.has(@address + [par
 // Whether a part is a place that's been paid for, and has no lead for this form left in it at any
 // depth.
 pub fn Game.is_exhausted(self, part: Size, form: Size) -> Bool {
-  require part < @parts.size
+  require part < @parts.size, form < @forms().size
+
+  // It's never said of a place where an undelivered form's household lives.
+  claim if not @is_delivered(form) and matches_in(@parts[part], @trail[0].forms[form]) > 0 {
+    not result
+  }
 
   there = @address + [part]
+  proof if not @is_delivered(form) and matches_in(@parts[part], @trail[0].forms[form]) > 0 {
+    trail_is_at_its_address(self, @address.size)
+    has_lead_inside(self, form, @address, @trail[@address.size], part)
+  }
+
   @parts[part].level is not :door
     and @visited.has(there)
     and not @leads.any(lead => lead.form == form and lead.address.starts_with(there))
@@ -172,6 +206,7 @@ pub fn Game.visit(edit self, part: Size) {
   }
 
   if @outcome() is not :searching { return }
+  proof trail_is_at_its_address(self, @address.size)
   is_new = not @has_visited(part)
   if is_new {
     next = @address + [part]

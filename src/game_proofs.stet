@@ -1,4 +1,4 @@
-// Rules that compare two searches, and the lemmas that they need.
+// Rules that compare two searches or two places, and the lemmas that the game's claims need.
 part of game
 
 // Two searches of one country see the same at the same address, however each of them got there.
@@ -116,4 +116,77 @@ proof fn one_part_has_it(parts: [Place], i: Int, j: Int, form: Form) {
     matches_in(parts[i], form) > 0,
     matches_in(parts[j], form) > 0
   claim i == j and matches_in(parts[i], form) == 1
+}
+
+// The place that a search would find at an address.
+spec fn place_at(country: Place, address: [Size]) -> Place? {
+  last = address.last() else return country
+  above = try place_at(country, address[..address.size - 1])
+  above.parts().get(last)
+}
+
+spec fn has_lead(leads: [Lead], form: Int, address: [Size]) -> Bool {
+  any lead in leads { lead.form == form and lead.address == address }
+}
+
+// On every map that's been opened, the part with an undelivered form's household is a lead, or else
+// a place that's been paid for and opened in its turn.
+spec fn keeps_leads(country: Place, visited: [Address], leads: [Lead], days: [Size?]) -> Bool {
+  days.size == country.forms.size and every form, day in days {
+    every address: Address {
+      if day is none
+          and address.size > 0
+          and (address.size == 1 or visited.has(address[..address.size - 1]))
+          and (address.size == 1 or place_at(country, address[..address.size - 1])?.level != :door)
+          and place_at(country, address) is some(place)
+          and matches_in(place, country.forms[form]) > 0 {
+        if visited.has(address) {
+          place.level is not :door and place.parts() returns _
+        } else {
+          has_lead(leads, form, address)
+        }
+      }
+    }
+  }
+}
+
+proof fn trail_is_at_its_address(game: Game, depth: Int) {
+  require 0 <= depth <= game.address.size
+  claim place_at(game.trail[0], game.address[..depth]) == game.trail[depth]
+
+  if depth > 0 { trail_is_at_its_address(game, depth - 1) }
+}
+
+// So the part that has the household is a lead, or has one inside it.
+proof fn has_lead_inside(game: Game, form: Size, address: Address, place: Place, part: Int) {
+  require form < game.delivery_days.size, game.delivery_days[form] is none
+  require place_at(game.trail[0], address) == place
+  require address.is_empty() or (game.visited.has(address) and place.level is not :door)
+  require 0 <= part < place.parts().size,
+    matches_in(place.parts()[part], game.trail[0].forms[form]) > 0
+  claim any lead in game.leads {
+    lead.form == form
+      and lead.address.size > address.size
+      and lead.address[..address.size + 1] == address + [part]
+  }
+
+  decreases 7 - place.level.depth
+
+  inner = place.parts()[part]
+  prove (address + [part])[..address.size] == address
+  prove place_at(game.trail[0], address + [part]) == inner
+  if game.visited.has(address + [part]) {
+    next = part_with(inner.parts(), game.trail[0].forms[form])
+    has_lead_inside(game, form, address + [part], inner, next)
+  } else {
+    prove has_lead(game.leads, form, address + [part])
+  }
+}
+
+spec fn part_with(parts: [Place], form: Form) -> Int {
+  claim if parts.sum(part => tally(part.census.groups, form.query())) > 0 {
+    0 <= result < parts.size and matches_in(parts[result], form) > 0
+  }
+
+  parts.find_where(part => matches_in(part, form) > 0) else 0
 }
