@@ -1,7 +1,7 @@
 # Notes
 
 ## Open questions about the spec
-- May a postbag's forms change how common a fact is? Taken as yes: in a postbag's country, the facts on all three forms are about as rare as the usual form's, even farmers or cottages. Otherwise a form of common facts would have no 0 to go by, and no animal that stands out.
+- May a postbag's forms change how common a fact is? Taken as yes: in a postbag's country, the facts on all three forms are rare, even farmers or cottages, and nobody with one form's trade lives in another form's home. Otherwise a form of common facts would have no 0 to go by, and no animal that stands out.
 
 ## Rules that must always hold
 1. The counts in smaller places add up exactly to the place that contains them, for every fact, right down to front doors.

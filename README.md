@@ -2,16 +2,20 @@
 
 A search game for the terminal. A census form has lost its address, and all that you can read on it is a beekeeper, three children and a houseboat. Find that household among some two million others before the count closes.
 
-    stet build        # writes tmp/main
-    tmp/main          # plays a random country
-    tmp/main 2027     # plays country no. 2027
+    stet build                 # writes tmp/main
+    tmp/main                   # plays a random country
+    tmp/main 2027              # plays country no. 2027
+    tmp/main --postbag         # plays a random postbag of three forms
+    tmp/main --postbag 2027    # plays postbag no. 2027
 
 It needs a window of at least 80 by 20, and looks best with 24 rows or more and full color.
 
 ## How to play
-The map shows a place's seven parts, tinted by one fact, and the ledger beside it has their totals. Zooming in takes a day. Six zooms lead from the country through a province, a county, a district, a parish and a ward to a street, and knocking on a door takes one more. Going back is free, and so is going in again.
+The map shows a place's seven parts, tinted by one fact, and the ledger beside it has their totals. Zooming in takes a day. Six zooms lead from the country through a province, a county, a district, a parish and a ward to a street, and knocking on a door takes one more. Going back is free, and so is going in again, which selects the row that you last had there.
 
 A 0 for any of the form's facts rules a place out, but a place can have all three in different households. The lost one is likeliest to be where all of its traits are common. That includes its animal, which is smudged on the form: the almanac shows which animals go with which facts. If you zoom in and no part has all three facts, you took a wrong turn.
+
+A lead is an untried place or door that you've seen with all three facts. A place that you've paid for shows ✓ while a lead is left in it, at any depth, and ✗ once none is. Doors keep their ticks.
 
 | Key | What it does |
 |-|-|
@@ -20,31 +24,43 @@ A 0 for any of the form's facts rules a place out, but a place can have all thre
 | f, F | Put the next or the previous fact in the last column |
 | Enter | Zoom in, or knock |
 | Esc, Backspace | Go back |
+| Tab | In a postbag, take the next undelivered form, on the map or in the almanac |
 | a | Open the almanac |
 | ? | Read the form and the rules again |
-| n | Go on to the next country, once a game is over |
+| n | Go on to the next country or postbag, once a game is over |
 | q | Quit |
 
+## The postbag
+`--postbag` gives you three lost forms in one country, and 24 days for them all, or more if the totals are misleading. The first is the usual form, and the other two vary with the number. The three households live in one county, on three different streets, so every form's totals help you find the county. After that, a wrong turn for one form may be the way to another.
+
+You hold one form at a time, and Tab takes the next for free. The top line, the ledger's first three columns, the marks and the almanac follow the form in hand, and each form keeps its own tint and last column. At the top right, `[1] 2 ✓3` says that you hold the first form and have delivered the third.
+
+A place or a door that you've paid for is paid for all three. A knock delivers whichever form the household matches, in hand or not, and you win with the third delivery. The days turn red when you have no more than the undelivered forms' nearest leads would take, counting each form's zooms separately.
+
 ## What's proved
-These hold for every country. They're about calls that return: that the game never crashes is only tested. They stop at the game's state, so what the screen shows of it is only tested too.
+These hold for every country and every postbag. They're about calls that return: that the game never crashes is only tested. They stop at the game's state, so what the screen shows of it is only tested too.
 - The counts in smaller places add up exactly to the place that contains them, for every fact and every combination of facts. Each door has one household.
-- Two searches of a country find the same places and counts at the same address, whatever was explored first.
-- Exactly one household matches the form, and only one door does. Knocking there while days remain wins, and nothing else does.
-- There are two other beekeepers on houseboats, and both live on the lost household's street.
+- Two searches of a country find the same places and counts at the same address, whatever was explored first and whichever form is in hand.
+- A plain game has the usual form. A postbag has that and two more, and no two share a trade, a number of children or a home.
+- Exactly one household matches each form, and only one door does. Knocking there while days remain delivers that form, once, and nothing else does. The game is won just when every form is delivered.
+- Two other households have each form's trade and home, and both live on its household's street.
+- A postbag's households live in one county, on different streets.
+- Tab takes the next undelivered form, wrapping round, and so does delivering the one in hand. Nothing else changes the form in hand.
+- A ✗ never marks a place where the household of the form in hand lives. That it appears when it should is only tested.
 - Enter on the map costs one day for a new place or door, and none for one that's been visited. Every other key is free, and so are the almanac, the briefing and the tints. Nothing is paid for twice. That each key press reaches this code, and just once, is only tested.
-- The report appears as soon as the form is delivered or the last day is spent, and no sooner.
-- Going straight to the door delivers the form within the days allowed.
-- A simulated clerk searches the country before each game, and always delivers the form. You get 11 days, or one more than the clerk took if that's longer. The clerk searches with no deadline, and that the same moves win with one is only tested.
+- The report appears as soon as the last form is delivered or the last day is spent, and no sooner.
+- Going straight to each door, in any order, delivers every form within the days allowed.
+- A simulated clerk searches the country before each game, and always delivers every form. You get 11 days, or 24 for a postbag, or one more than the clerk took if that's longer. The clerk searches with no deadline, and that the same moves win with one is only tested.
 
 ## What the compiler checks
-The clerk can't peek. All that it has is the desk in src/desk.stet, which gives the totals of single facts for the parts on the map, which parts have been tried, and the almanac. Code in the clerk that reads the game behind the desk, or copies the desk to try a move for free, doesn't compile. The desk's totals are proved to be the parts' own, but the compiler doesn't stop an edit to that file from giving out more. Nobody but the clerk can spend a day in the search that sets the deadline.
+The clerk can't peek. All that it has is the desk in src/desk.stet, which gives the forms, which of them are delivered, the kind of parts on the map and their totals of single facts, and the almanac. Code in the clerk that reads the game behind the desk, or copies the desk to try a move for free, doesn't compile. The desk's totals are proved to be the parts' own, but the compiler doesn't stop an edit to that file from giving out more. Nobody but the clerk can spend a day in the search that sets the deadline.
 
 ## What's only tested
-- The screen shows all that the clerk uses. A test's player, who can only read the screen and follows the clerk's rule, takes exactly the clerk's days in 30 countries, one of which takes 23.
-- The screen tells the truth. Tests read it back and compare it with the game: the ledger and its bars, the map's labels and tints, the houses of a street, the status line and the days, on and off the right trail and in windows from 80 by 20 to 200 by 60. They read the almanac, the briefing and the report too.
+- The screen shows all that the clerk uses. A test's player, who can only read the screen and follows the clerk's rule, takes exactly the clerk's days in 30 countries, one of which takes 23, and in 12 postbags, one of which takes 33.
+- The screen tells the truth. Tests read it back and compare it with the game: the ledger with its bars and marks, the map's labels and tints, the houses of a street, the status line, the forms and the days, on and off the right trail and in windows from 80 by 20 to 200 by 60. They read the almanac, the briefing and the report too.
 - Only a total of 0 is gray, in full color, in 256 colors and in 16.
 - The parts of a place are of about the same size.
 - The days are red just when the leads that have been shown leave none to spare.
-- Weighing the totals pays. The clerk finishes within 11 days in at least four countries out of five, and a player who only avoids zeros does so in fewer than one in three.
-- The almanac points to one animal, and it's the household's.
-- Which row a key selects and which tint it chooses, that keys are ignored in a window that's too small, and that each part has room on the map.
+- Weighing the totals pays. The clerk finishes within 11 days in at least four countries out of five, and within 24 in at least three postbags out of four. In either game, a player who only avoids zeros does so in fewer than one in three.
+- The almanac points to one animal for each form, and it's the household's.
+- Which row a key selects and which tint it chooses, that each place keeps its row and each form its tint, that keys are ignored in a window that's too small, and that each part has room on the map.
