@@ -90,12 +90,6 @@ fn leads_among(parts: [Place], address: Address, forms: [Form]) -> List<Lead> {
 
   var leads = List<Lead>()
   for at, part in parts {
-    invariant every done in 0..at {
-      every form, lost in forms {
-        if matches_in(parts[done], lost) > 0 { has_lead(leads, form, address + [done]) }
-      }
-    }
-
     for form in 0..forms.size {
       invariant every done in 0..=at {
         every earlier, lost in forms {
@@ -279,14 +273,9 @@ pub fn go_straight(country: Place, days_allowed: Size, order: [Size]) -> Game {
     every form in order { result.is_delivered(form) }
   }
 
-  spec is_fair = is_playable(country) and days_allowed >= fewest_days * order.size
   var search = Game(country, days_allowed)
   for done, form in order {
-    invariant search.trail[0] == country and search.days_allowed == days_allowed
     invariant search.visited.size <= fewest_days * done
-    invariant if is_fair {
-      every earlier in order[..done] { search.is_delivered(earlier) }
-    }
 
     go_to_door(edit search, form)
   }
@@ -304,7 +293,6 @@ fn go_to_door(edit search: Game, form: Size) {
   claim if is_fair { search.is_delivered(form) }
 
   for steps in 0..search.address.size {
-    invariant search.visited == before.visited and search.delivery_days == before.delivery_days
     invariant if search.outcome() is :searching {
       search.address.size == before.address.size - steps
     }

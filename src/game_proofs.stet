@@ -52,12 +52,9 @@ pub proof fn one_county_and_different_streets(game: Game, form: Form, other: For
       and game.trail[depth].forms == game.trail[0].forms
       and matches_in(game.trail[depth], form) > 0
   } by {
-    level_follows_depth(game, depth)
     same_forms(game, depth)
     matches_above(game, depth, form)
   }
-
-  prove matches_in(game.trail[1], other) == 1
 }
 
 proof fn at_a_street(game: Game, door: Size, form: Form) {

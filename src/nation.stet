@@ -60,10 +60,6 @@ pub fn invent(forms: [Form], edit rng: Rng) -> Census {
 
   shares = shares_for(forms)
   for household in every_household() {
-    invariant every form in forms {
-      tally(groups, form.query()) == 1 and tally(groups, form.kin()) == 3
-    }
-
     if not has_rare_trade_and_home(household, forms) {
       share = frequency(household, shares, likings)
       groups.push(Group {

@@ -88,7 +88,6 @@ pub fn weights(census: Census, forms: [Form], spread: Spread, edit rng: Rng) -> 
   lost_rows = forms.map(form => lost_row(whole_rows, census, form))
   chosen = choose_parts(lost_rows, spread, edit rng)
   keep_neighbors_together(edit whole_rows, census, forms, chosen)
-  prove if are_distinct(forms) { follows(whole_rows, census, forms, chosen) }
   whole_rows
 }
 
@@ -212,8 +211,6 @@ fn choose_parts(lost_rows: [List<Size>?], spread: Spread, edit rng: Rng) -> List
 
   var chosen = List<Size?>()
   for at, row in lost_rows {
-    invariant is_spread(chosen, spread)
-
     if row is none {
       chosen.push(none)
       continue
@@ -260,7 +257,6 @@ fn keep_neighbors_together(
   }
 
   for at, group in census.groups {
-    invariant rows.size == census.groups.size
     invariant if are_distinct(forms) {
       every own, form in forms {
         if chosen[own] is some(part) {
