@@ -1,7 +1,7 @@
 # Notes
 
 ## Open questions about the spec
-- May a postbag's forms change how common a fact is? Taken as yes: in a postbag's country, the facts on all three forms are rare, even farmers or cottages, and nobody with one form's trade lives in another form's home. Otherwise a form of common facts would have no 0 to go by, and no animal that stands out.
+- What should `--days N` do when N is fewer than the clerk needs? The ticket says to give N days, but that would break rule 6, and in a postbag often rule 5 and SPEC.md's "the days allowed are enough": nobody could win `--postbag --days 7`. Taken as: those rules stand, so that game has just the clerk's days, and its briefing says so. `--days 7 2027` gives 11. It isn't refused, since a random number or `n` may lead to such a country.
 
 ## Rules that must always hold
 1. The counts in smaller places add up exactly to the place that contains them, for every fact, right down to front doors.
@@ -16,14 +16,16 @@
 - The plain game's form, which is also a postbag's first, always lists a beekeeper, three children and a houseboat. A postbag's other two vary with its number, and no two of its forms share a trade, a number of children or a home.
 - Each form's animal is smudged, and the almanac points to just that one. Two forms may have the same animal.
 - A postbag's three households live in one county, on three different streets.
-- A plain game has 11 days and a postbag 24, or one more than the clerk needs if that's longer.
+- In a postbag's country, the facts on all three forms are rare, even farmers or cottages, and nobody with one form's trade lives in another form's home.
+- Without `--days`, a plain game has 11 days and a postbag 24, or one more than the clerk needs if that's longer.
+- With `--days N`, from 7 to 99, a game has N days, or just what the clerk needs if that's longer. It changes nothing but the deadline.
 - A lead for a form is an untried place or door that I've seen with all three of its facts. The clerk takes the forms in order, each from where the last was delivered. Of the parts that are leads or have one left in them, the clerk always tries the one that would have the most matches if its traits were mixed at random, and goes back when there's none. For a province or a county, the clerk multiplies the matches of all the forms.
 - The count closes as soon as the last day is spent, unless that delivered the last form. A game that can't be won any more goes on until then, since ending it would give the trail away.
 - The days turn red when there are none to spare, even if each undelivered form's nearest lead is the right one. The way back to a lead is free, and a zoom that forms would share is counted for each. So the color doesn't depend on where I stand or which form I hold, and doesn't give an address away. On a false lead, the days may not be red though the game is already lost.
 - A place that I've paid for shows ✗ in place of ✓, in the ledger and on the map, when no lead for the form in hand is left in it at any depth. Doors keep their ticks.
 - Going into a place again selects the row that I last had there, whichever form I held.
 - Tab, on the map or in the almanac, takes the next undelivered form, and keeps the selected row or animal. Each form has its own tint and last column.
-- A knock delivers whichever form the household matches, in hand or not. If it was in hand, the next undelivered one comes to hand. While that door is selected, the status line says which form it got.
+- A knock delivers whichever form the household matches, in hand or not. If it was in hand, the next undelivered one comes to hand. While that door is selected, the status line says which form it got, in the green of a delivered form's tick. No other status line is green.
 - Esc leads from the almanac to the map, even if it was opened in the briefing.
 - A wrong door says who lives there. Knocking on it again is free.
 - The tint shows each part's total against the largest on the map, and not its share of households. A total of 0 is gray and no other is, even on a terminal with only 256 colors or 16.
@@ -32,6 +34,6 @@
 - The map and the ledger only give totals of single facts. The almanac only has national figures, and is free to read.
 - Two other beekeepers live on houseboats, both on the lost household's street, with other numbers of children. A postbag's other households each have two such neighbors too, with their trade and their home.
 - The report gives each form's address and animal, and the clerk's days, whether it was delivered or not. A postbag's also gives my days, and the day of each delivery.
-- A country's number is from 0 to 4294967295, and a random one is below a million. `n` goes to the next number, in the same kind of game. A number's postbag isn't set in its plain game's country.
+- A country's number is from 0 to 4294967295, and a random one is below a million. `n` goes to the next number, in the same kind of game and with the `--days` that I asked for, even if the last game had to give more. A number's postbag isn't set in its plain game's country.
 - Nothing is saved, and `q` quits without asking.
 - In a window that's too small, the game asks for a larger one, and every key but `q` and the terminal's own (such as Ctrl-C) is ignored.
