@@ -15,6 +15,8 @@ const postbag_columns = 21
 const min_ledger_columns = 44
 const max_ledger_columns = 62
 
+const delivered_green = hue(3)
+
 pub fn draw(app: App, columns: Size, rows: Size) -> Frame {
   var frame = paint.blank(columns, rows)
   draw_form(edit frame, app.form())
@@ -28,7 +30,7 @@ pub fn draw(app: App, columns: Size, rows: Size) -> Frame {
 
   draw_body(edit frame, app)
 
-  frame.put(1, rows - 2, status(app), ink(paper))
+  frame.put_row(1, rows - 2, [status(app)])
   paint.put_keys(edit frame, [
     ("↑↓", "place"),
     ("←→", "tint"),
@@ -76,7 +78,7 @@ fn postbag(app: App) -> List<Run> {
     if form == app.in_hand {
       run(" [{form + 1}]", paper, bold: true)
     } else if app.game.is_delivered(form) {
-      run(" ✓{form + 1} ", hue(3))
+      run(" ✓{form + 1} ", delivered_green)
     } else {
       run("  {form + 1} ", gray)
     }
@@ -118,25 +120,28 @@ fn way_here(app: App, columns: Size) -> List<Run> {
 }
 
 // What the selected part is, and what it would cost to go there.
-fn status(app: App) -> Text {
-  part = app.selected_part() else return "Nobody lives here."
+fn status(app: App) -> Run {
+  part = app.selected_part() else return run("Nobody lives here.", paper)
   is_visited = app.game.has_visited(app.selected)
   if part.level is :door {
     if not is_visited {
-      return "{part.name}: knocking here with the form takes a day."
+      return run("{part.name}: knocking here with the form takes a day.", paper)
     }
 
     for at, form in app.game.forms() {
       if part.total(form.query()) > 0 and app.game.delivery_days[at] is some(day) {
         who = "{form.trade.phrase} with {form.home.phrase}"
-        return "Form {at + 1} was delivered to {part.name}, {who}, on day {day}."
+        return run(
+          "Form {at + 1} was delivered to {part.name}, {who}, on day {day}.",
+          delivered_green,
+        )
       }
     }
 
-    return "{part.name} has {part.census.groups[0].household.description()}."
+    return run("{part.name} has {part.census.groups[0].household.description()}.", paper)
   }
 
   size = "a {part.level.name} of {part.total(everyone).with_noun("household")}"
   cost = if is_visited { "Going in again is free." } else { "Zooming in takes a day." }
-  "{part.name} is {size}. {cost}"
+  run("{part.name} is {size}. {cost}", paper)
 }

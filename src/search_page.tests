@@ -102,7 +102,10 @@ test "the longest name and the widest totals fit the smallest ledger" {
 
 fn expect_true_page(app: App, screen: Screen) {
   expect_true_header(app, screen)
-  expect screen.line(screen.cells.size - 2) == true_status(app)
+  line = true_status(app)
+  expect screen.line(screen.cells.size - 2) == line
+  color = if line.contains(" was delivered to ") { hue(3) } else { paper }
+  expect status_is_in(screen, color.color())
   action = if app.game.address.size == 6 { "knock" } else { "zoom" }
   expect screen.line(screen.cells.size - 1).contains(" Enter {action} ")
 
@@ -222,6 +225,11 @@ fn true_status(app: App) -> Text {
   kind = ["province", "county", "district", "parish", "ward", "street"][app.game.address.size]
   cost = if is_free { "Going in again is free." } else { "Zooming in takes a day." }
   "{part.name} is a {kind} of {part.total(everyone).with_noun("household")}. {cost}"
+}
+
+fn status_is_in(screen: Screen, color: Color) -> Bool {
+  words = screen.words(screen.cells.size - 2, 0, screen.cells[0].size)
+  words.all(word => word.style.color == color)
 }
 
 fn expect_true_ledger(app: App, ledger: Ledger) {
@@ -379,6 +387,21 @@ test "the way to the lost household keeps its ticks, and so does a wrong door" {
     expect screen.ledger().entries.any(entry => entry.is_selected and entry.mark == "✓")
     screen = player.sees(back)
   }
+}
+
+test "a delivery's status line is as green as its form's tick, and no other door's is" {
+  var player = Player(2024, (80, 20), :postbag)
+  _ = player.delivers(0)
+  delivery = player.sees("")
+  tick = delivery.words(1, 0, 80).first_where(word => word.text == "✓1") else panic("it has none")
+  expect delivery.line(18).starts_with("Form 1 was delivered to No. 14, ")
+  expect status_is_in(delivery, tick.style.color) and tick.style.color != paper.color()
+
+  untried = player.sees("k")
+  expect untried.line(18).starts_with("No. 13: knocking ") and status_is_in(untried, paper.color())
+  wrong = player.sees("\r")
+  expect wrong.line(18).starts_with("No. 13 has ") and status_is_in(wrong, paper.color())
+  expect status_is_in(player.sees("j"), tick.style.color)
 }
 
 fn days_are_red(screen: Screen) -> Bool {
