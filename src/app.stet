@@ -1,6 +1,6 @@
 // The state of the interface, and what the player can do to it. It knows nothing about drawing.
 import ./chart { Chart }
-import ./deadline
+import ./deadline { ChosenDays }
 import ./game { Address, Game, fewest_days, is_playable, matches_in }
 import ./household { Animal, Fact, Form, all_facts, usual_form }
 import ./place { Place, is_whole_country }
@@ -23,6 +23,8 @@ pub type App {
   pub page: Page = :briefing,
   pub readonly mode: Mode,
   pub readonly country_number: u32,
+  // What the player asked for, which is kept for the next game even if this one has to allow more.
+  pub readonly chosen_days: ChosenDays?,
   pub readonly game: Game,
   pub readonly clerks_days: Size,
   // The shapes of the parts. On a street, it's still the ward's.
@@ -48,8 +50,8 @@ pub type App {
   // Enter always has a place or a door to act on, unless nobody lives here.
   claim @selected < @game.parts.size or (@game.parts.is_empty() and @selected == 0)
 
-pub fn App.new(country_number: u32, mode: Mode = :plain) -> App {
-  claim result.game.visited.is_empty() and result.game.days_allowed > result.clerks_days
+pub fn App.new(country_number: u32, mode: Mode = :plain, chosen_days: ChosenDays? = none) -> App {
+  claim result.game.visited.is_empty() and result.game.days_allowed >= result.clerks_days
   claim result.page is :briefing and result.game.delivery_days.all(day => day is none)
   claim result.mode == mode and result.in_hand == 0 and result.game.trail[0].forms[0] == usual_form
   claim result.game.trail[0].forms.size == if mode is :plain { 1 } else { 3 }
@@ -58,7 +60,11 @@ pub fn App.new(country_number: u32, mode: Mode = :plain) -> App {
   spec trial = deadline.clerks_game(result.game.trail[0])
   claim trial.is_won() and result.clerks_days == trial.visited.size
   claim result.game.days_allowed
-    == max(if mode is :plain { 11 } else { 24 }, trial.visited.size + 1)
+    == if chosen_days is some(days) {
+      max(days, trial.visited.size)
+    } else {
+      max(if mode is :plain { 11 } else { 24 }, trial.visited.size + 1)
+    }
 
   country = match mode {
     :plain => place.country(country_number)
@@ -66,9 +72,9 @@ pub fn App.new(country_number: u32, mode: Mode = :plain) -> App {
   }
 
   clerks_days = deadline.clerks_days(country)
-  game = Game(country, deadline.days_to_allow(country, clerks_days))
+  game = Game(country, deadline.days_to_allow(country, clerks_days, chosen_days))
   setups = List.filled(country.forms.size, Setup {})
-  App { mode, country_number, chart: chart_of(game), game, clerks_days, setups }
+  App { mode, country_number, chosen_days, chart: chart_of(game), game, clerks_days, setups }
 }
 
 // A place's shape follows from its address, so it's the same on every visit.
@@ -189,4 +195,4 @@ pub fn App.zoom_out(edit self) {
 }
 
 // After the last country comes the first.
-pub fn App.next_country(edit self) { self = App(@country_number +% 1, @mode) }
+pub fn App.next_country(edit self) { self = App(@country_number +% 1, @mode, @chosen_days) }

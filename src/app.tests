@@ -55,3 +55,25 @@ test "a street of one household is described in the singular" {
   app.visit_selected()
   expect search_page.draw(app, 80, 24).text().contains(" 1 door ")
 }
+
+test "chosen days change nothing but the deadline" (number: u32, mode: Mode, days: ChosenDays) {
+  (usual, chosen) = (App(number, mode), App(number, mode, days))
+  game = Game(usual.game.country(), max(days, usual.clerks_days))
+  expect chosen == App { ..usual, chosen_days: days, game }
+}
+
+// The clerk needs 7, 11, 8 and 9 days in these countries.
+test "each next game goes by the days that were chosen, and not by those of the last game" {
+  cases: List<(ChosenDays?, List<Size>)> = [
+    (none, [11, 12, 11, 11]),
+    (7, [7, 11, 8, 9]),
+    (9, [9, 11, 9, 9]),
+  ]
+
+  (chosen_days, deadlines) = each(cases)
+  var app = App(2026, :plain, chosen_days)
+  for days in deadlines {
+    expect app.game.days_allowed == days
+    app.next_country()
+  }
+}

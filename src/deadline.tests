@@ -1,3 +1,4 @@
+import ./app { Mode }
 import ./player { Player, back, down, tab }
 import ./screen { Entry }
 
@@ -5,6 +6,12 @@ test "the days allowed are more than the clerk needs, and never fewer than usual
   (plain, postbag) = (place.country(1), place.postbag_country(1))
   expect [7, 10, 15].map(days => days_to_allow(plain, Size(days))) == [11, 11, 16]
   expect [12, 23, 24, 30].map(days => days_to_allow(postbag, Size(days))) == [24, 24, 25, 31]
+}
+
+test "chosen days are given exactly, unless the clerk needs more" {
+  country = each(place.country(1), place.postbag_country(1))
+  choices: List<ChosenDays> = [7, 15, 16, 17, 99]
+  expect choices.map(days => days_to_allow(country, 16, days)) == [16, 16, 16, 17, 99]
 }
 
 // The rest of this file is a player who can only read the screen, and calls nothing of the game's.
@@ -120,4 +127,20 @@ test "someone who only reads the screen delivers a postbag in just the clerk's d
     report.replace(".", "").words().filter_map(word => word.to_int()) else panic("{report}")
   expect report.starts_with("ALL THREE DELIVERED") and taken == clerks
   expect allowed == max(24, taken + 1)
+}
+
+test "someone who only reads the screen wins on the last day, after asking for the fewest" {
+  set_time_limit(120s)
+  games: List<(Mode, u32, Int)> = [
+    (:plain, 2073, 7),
+    (:plain, 2027, 11),
+    (:plain, 26136, 23),
+    (:postbag, 2024, 16),
+    (:postbag, 27297, 33),
+  ]
+
+  (mode, number, days) = each(games)
+  var player = Player(number, mode: mode, days: 7)
+  report = plays_by_the_screen(edit player)
+  expect report.contains("DELIVERED") and report.contains("You took {days} of your {days} days.")
 }

@@ -3,6 +3,7 @@ import random
 import extra/term_ui as ui
 import extra/tui { Frame }
 import ./app { App, Mode }
+import ./deadline { ChosenDays }
 import ./screen { Screen }
 import ./view
 
@@ -19,8 +20,9 @@ pub fn Player.new(
   country_number: u32 = 1,
   size: (Int, Int) = (80, 24),
   mode: Mode = :plain,
+  days: ChosenDays? = none,
 ) -> Player {
-  var app = App(country_number, mode)
+  var app = App(country_number, mode, days)
   app.page = :search
   Player { app, session: ui.Session.new(size) }
 }
@@ -39,6 +41,12 @@ pub fn Player.sees(edit self, keys: Str) -> Screen { Screen(@frame_after(keys)) 
 // The keys that move the selection to this part.
 pub fn Player.keys_to(self, part: Size) -> Text {
   down.repeat((part - @app.selected).floor_mod(@app.game.parts.size))
+}
+
+// Presses Enter on each of these rows in turn, counting from 1, and returns the last screen.
+pub fn Player.takes_rows(edit self, rows: [Size]) -> Screen {
+  for row in rows { _ = @types(@keys_to(row - 1) + "\r") }
+  @sees("")
 }
 
 // Selects the part that a form's household is in, and goes there.

@@ -103,3 +103,18 @@ test "the report has every address though nothing was delivered" (number: u32) {
   waste_until(edit player, 0)
   expect player.sees("").story().form == card_of(player.app, [none, none, none])
 }
+
+test "a postbag can be delivered in fewer chosen days than seven for each form" {
+  var player = Player(2024, (80, 20), :postbag, 18)
+  first = player.takes_rows([5, 3, 2, 7, 4, 4, 14])
+  expect first.line(0).ends_with(" 11 days left")
+  expect first.line(18).starts_with("Form 1 was delivered ")
+  expect player.sees(back.repeat(4)).line(1).contains(" › Bramwick Tab ")
+  expect player.takes_rows([3, 7, 4, 2, 21]).line(18).starts_with("Form 2 was delivered ")
+  expect player.sees(back.repeat(2)).line(1).contains(" › Saltholt Tab ")
+
+  story = player.takes_rows([1, 4, 22]).story()
+  expect story.form == card_of(player.app, [7, 12, 15])
+  expect story.prose
+    == "ALL THREE DELIVERED You took 15 of your 18 days. The office clerk, reading the same totals, needs 16 days."
+}

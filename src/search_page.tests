@@ -7,6 +7,7 @@ import ./household { Animal, Children, Fact, Home, Query, Trade }
 import ./place { Place }
 import ./player { Player, back, tab }
 import ./screen { Ledger, Picture, Screen, Word, joined }
+import ./deadline
 
 // The smallest, the usual, the first with bars, one between the ledger's limits, and a large one.
 const windows: List<(Int, Int)> = [(80, 20), (80, 24), (81, 22), (125, 31), (200, 60)]
@@ -490,5 +491,44 @@ test "the days are red just when the leads on the screens so far leave none to s
       if next.size < 7 { way = next }
       screen = player.sees(player.keys_to(part) + "\r")
     }
+  }
+}
+
+test "the briefing, the map and the report go by the chosen days" {
+  var player = Player(2000, (80, 20), days: 9)
+  expect player.sees("?").story().prose.contains("You have 9 days in all.")
+  screen = player.sees("\r")
+  expect screen.line(0).ends_with(" 9 days left") and not days_are_red(screen)
+  report = player.takes_rows([1, 1, 7, 4, 3, 3, 10]).story().prose
+  expect report.contains("You took 7 of your 9 days.") and report.contains(" needs 7 days.")
+}
+
+test "seven days are red from the start, and the last of them can deliver the form" {
+  var player = Player(2073, (80, 20), days: 7)
+  expect days_are_red(player.sees(""))
+  report = player.takes_rows([5, 3, 6, 5, 2, 6, 28]).story().prose
+  expect report.starts_with("DELIVERED ") and report.contains("You took 7 of your 7 days.")
+  next = player.sees("n").story()
+  expect next.form[1] == "Country no. 2074" and next.prose.contains("You have 7 days in all.")
+}
+
+test "99 days fit beside every form in the smallest window" {
+  var player = Player(2027, (80, 20), :postbag, 99)
+  screen = player.sees(tab.repeat(each(0..3)))
+  expect screen.line(0).ends_with(" 99 days left")
+  expect_true_page(player.app, screen)
+}
+
+test "the top line is true for any chosen days" (
+  number: u32,
+  days: deadline.ChosenDays,
+  wider: u8,
+) {
+  set_time_limit(120s)
+  var player = Player(number, (80 + wider % 100, 20), each(:plain, :postbag), days)
+  for _ in 0..3 {
+    screen = player.sees("\r{tab}")
+    expect_true_header(player.app, screen)
+    expect days_are_red(screen) == (player.app.game.days_left() <= days_by_leads(player.app))
   }
 }
