@@ -4,6 +4,7 @@ import ./app { App }
 import ./game
 import ./household { everyone }
 import ./paint { Rgb, alarm, hue, ink, paper, printed, put_right, written }
+import ./story_page { days_in_all }
 
 const sheet_columns = 78
 
@@ -25,7 +26,7 @@ pub fn briefing(app: App, columns: Size, rows: Size) -> Frame {
   country = app.game.country()
   households = country.total(everyone).with_commas()
   sheet = story("A POSTBAG OF THREE FORMS", paper, card, [
-    "Each form matches exactly one of {country.name}'s {households} households. The three live in one county, on three different streets. Deliver them all before the count closes. You have {app.game.days_allowed} days in all.",
+    "Each form matches exactly one of {country.name}'s {households} households. The three live in one county, on three different streets. Deliver them all before the count closes. {days_in_all(app)}",
     "A zoom takes a day, and so does a knock, six zooms down. Going back is free, and what you've paid for is paid for all three forms. Tab takes the next form in hand. A knock delivers whichever form matches, in hand or not.",
     "A 0 for any of a form's facts rules a place out for it. Try places strong in all three and in its smudged animal, which the almanac will help you guess. A paid place shows ✓, or ✗ once nothing untried in it has all three facts.",
   ])

@@ -1,3 +1,4 @@
+import ./deadline { ChosenDays }
 import ./household { Animal, Form, Query }
 import ./player { Player, back }
 
@@ -23,6 +24,21 @@ test "the briefing has all three forms, the county and the days, and keeps the f
   expect story.prose.contains("The three live in one county, on three different streets.")
   expect story.prose.contains("You have {allowed} days in all.")
   expect story.prose.ends_with("shows ✓, or ✗ once nothing untried in it has all three facts.")
+}
+
+test "the briefing gives the chosen days or says that they're too few, and still fits" {
+  cases: List<(u32, ChosenDays, Text)> = [
+    (82, 7, "You have 20 days in all, as 7 are too few."),
+    (82, 19, "You have 20 days in all, as 19 are too few."),
+    (82, 20, "You have 20 days in all."),
+    (2027, 99, "You have 99 days in all."),
+  ]
+
+  (number, days, sentence) = each(cases)
+  var player = Player(number, (80, 20), :postbag, days)
+  story = player.sees("?").story()
+  expect story.form.size == 4 and story.prose.starts_with("A POSTBAG OF THREE FORMS ")
+  expect story.prose.contains(sentence) and story.prose.ends_with(" has all three facts.")
 }
 
 // The card as it reads once it's filled in. This finds the addresses by itself, from the country.

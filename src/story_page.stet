@@ -14,7 +14,7 @@ pub fn briefing(app: App, columns: Size, rows: Size) -> Frame {
   country = app.game.country()
   households = country.total(everyone).with_commas()
   var sheet = story("ONE HOUSEHOLD IN MILLIONS", paper, [
-    "This form has lost its address. Exactly one of {country.name}'s {households} households matches it. Deliver it before the count closes. You have {app.game.days_allowed} days in all.",
+    "This form has lost its address. Exactly one of {country.name}'s {households} households matches it. Deliver it before the count closes. {days_in_all(app)}",
     "Zooming into a place takes a day, and divides its totals among smaller places. It's six zooms to a street, and a day to knock on a door. Going back is free. A place that you've paid for shows ✓, or ✗ once nothing untried in it has all three facts.",
     "A 0 for any of the three facts rules a place out. Of the rest, try the one that's strong in all of them and in the household's animal, which the almanac will help you guess.",
   ])
@@ -25,6 +25,16 @@ pub fn briefing(app: App, columns: Size, rows: Size) -> Frame {
     ("a", "almanac"),
     ("q", "quit"),
   ])
+}
+
+// The sentence that gives the deadline, in a postbag's briefing too.
+pub fn days_in_all(app: App) -> Text {
+  allowed = app.game.days_allowed
+  if app.chosen_days is some(chosen) and chosen < allowed {
+    "You have {allowed} days in all, as {chosen} are too few."
+  } else {
+    "You have {allowed} days in all."
+  }
 }
 
 pub fn report(app: App, columns: Size, rows: Size) -> Frame {

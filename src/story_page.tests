@@ -1,3 +1,4 @@
+import ./deadline { ChosenDays }
 import ./household { Animal, Query, usual_form }
 import ./player { Player, back }
 
@@ -20,6 +21,20 @@ test "the briefing gives the days allowed and the households, and keeps the form
   // It gives the same days when it's read again later.
   expect player.types("\r\r").contains(" {allowed - 1} days left")
   expect player.sees("?").story() == story
+}
+
+// Country 51 has one of the longest names, and the clerk needs 13 days there.
+test "the briefing says so if the chosen days are too few, and still fits" {
+  cases: List<(ChosenDays, Text)> = [
+    (12, "You have 13 days in all, as 12 are too few."),
+    (13, "You have 13 days in all."),
+    (99, "You have 99 days in all."),
+  ]
+
+  (days, sentence) = each(cases)
+  var player = Player(51, (80, 20), days: days)
+  prose = player.sees("?").story().prose
+  expect prose.contains(sentence) and prose.ends_with("the almanac will help you guess.")
 }
 
 // The form as it reads once it's filled in. This finds the address by itself, from the country.
