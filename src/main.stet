@@ -1,4 +1,4 @@
-// one-household [--postbag] [COUNTRY]
+// one-household [--postbag] [--days N] [COUNTRY]
 //
 // A search for one household in an invented country, played on the terminal.
 import cli
@@ -7,6 +7,7 @@ import screen_io { ScreenIo }
 import terminal
 import extra/term_ui as ui
 import ./app { App }
+import ./deadline { ChosenDays }
 import ./view
 
 // Find the one household in millions that a lost census form belongs to.
@@ -14,9 +15,10 @@ data Options {
   country: u32?,  // the number of the country to play, or a random one if left out
   // deliver three forms by one deadline, and switch between them with Tab
   postbag: Bool,
+  days: ChosenDays?,  // allow N days, or more if the country needs them
 }
 
-Options is cli.Cli { country as "COUNTRY" }
+Options is cli.Cli { country as "COUNTRY", days as "--days N" }
 
 // A random country has a number that's short enough to pass on to a friend.
 const random_countries = 1_000_000
@@ -42,7 +44,7 @@ fn run_on_screen(edit app: App) -> ui.Ending {
 fn main() -> u8 {
   options = cli.read<Options>("one-household") catch e { return cli.report(e) }
   number = options.country else u32(Random.below(random_countries))
-  var app = App(number, if options.postbag { :postbag } else { :plain })
+  var app = App(number, if options.postbag { :postbag } else { :plain }, options.days)
   ending = run_on_screen(edit app) catch e {
     return io.report(1, "one-household: can't use the terminal: {e}")
   }

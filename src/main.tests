@@ -62,3 +62,48 @@ test "a country's number has to be in range" {
   Env.arguments = [each("-1", "4294967296", "Ruritania")]
   expect main() == 2
 }
+
+test "--days sets the deadline of either game, with the arguments in any order" {
+  run_as_written()
+  line = each(
+    "--days 99",
+    "--days 99 2000",
+    "2000 --days 99",
+    "--days 99 --postbag",
+    "--days 99 --postbag 2000",
+    "--postbag --days 99 2000",
+    "2000 --postbag --days 99",
+  )
+
+  Env.arguments = line.words().map(word => copy word)
+  Stdin.after(1s, "\r")
+  Stdin.after(2s, "q")
+  expect main() == 0 and Stdout.out.contains("99 days left")
+  expect Stdout.out.contains("POSTBAG") == line.contains("--postbag")
+  if line.contains("2000") { expect Stdout.out.contains(" no. 2000") }
+}
+
+test "--days may be as few as 7" {
+  run_as_written()
+  Env.arguments = ["2073", "--days", "7"]
+  Stdin.after(1s, "q")
+  expect main() == 0 and Stdout.out.contains(" 7 days in all.")
+}
+
+test "any other --days is refused in one line, before the screen is taken over" {
+  run_as_written()
+  cases: List<(List<Text>, Text)> = [
+    (["--days", "6"], "must be 7 to 99"),
+    (["--days", "100"], "must be 7 to 99"),
+    (["--days", "-9"], "must be 7 to 99"),
+    (["--days", "9.5"], "an integer"),
+    (["--days", "ten"], "an integer"),
+    (["--days"], "needs a value"),
+    (["--days", "--postbag"], "needs a value"),
+  ]
+
+  (arguments, reason) = each(cases)
+  Env.arguments = arguments
+  expect main() == 2 and Stdout.out.is_empty() and Log.lines.size == 1
+  expect Log.lines[0].contains("--days") and Log.lines[0].contains(reason)
+}

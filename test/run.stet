@@ -70,6 +70,8 @@ fn main() {
   if not help.contains("--postbag  deliver three forms") {
     panic("the help has no postbag: {help}")
   }
+
+  if not help.contains("--days N   allow N days") { panic("the help has no days: {help}") }
 }
 
 fn play(program: Setting, is_postbag: Bool) {
