@@ -1,7 +1,7 @@
 // The state of the interface, and what the player can do to it. It knows nothing about drawing.
 import ./chart { Chart }
 import ./deadline { ChosenDays }
-import ./game { Address, Game, fewest_days, is_playable, matches_in }
+import ./game { Address, Game, can_be_won, is_playable, matches_in }
 import ./household { Animal, Fact, Form, all_facts, usual_form }
 import ./place { Place, is_whole_country }
 
@@ -39,9 +39,12 @@ pub type App {
   setups: List<Setup>,
 }
   // Every game that's played meets the conditions under which `game.go_straight` wins.
-  claim is_playable(@game.trail[0])
-    and @game.days_allowed >= fewest_days * @game.trail[0].forms.size
+  claim is_playable(@game.trail[0]) and can_be_won(@game.trail[0], @game.days_allowed)
   claim is_whole_country(@game.trail[0])
+
+  // Nobody has fewer days than the clerk needs, and a choice of at least that many is met exactly.
+  claim @game.days_allowed >= @clerks_days
+  claim if @chosen_days is some(days) { @game.days_allowed == max(days, @clerks_days) }
 
   // The form in hand is one that's still to be delivered, if any is.
   claim @in_hand < @game.delivery_days.size
@@ -55,6 +58,15 @@ pub fn App.new(country_number: u32, mode: Mode = :plain, chosen_days: ChosenDays
   claim result.page is :briefing and result.game.delivery_days.all(day => day is none)
   claim result.mode == mode and result.in_hand == 0 and result.game.trail[0].forms[0] == usual_form
   claim result.game.trail[0].forms.size == if mode is :plain { 1 } else { 3 }
+
+  // The country follows from the number and the mode, whatever days were chosen.
+  claim result.country_number == country_number and result.chosen_days == chosen_days
+  claim result.game.trail[0]
+    == if mode is :plain {
+      place.country(country_number)
+    } else {
+      place.postbag_country(country_number)
+    }
 
   // The clerk has delivered every form in this very country, and the days follow from that search.
   spec trial = deadline.clerks_game(result.game.trail[0])

@@ -59,6 +59,12 @@ pub type Game {
   // No trail to an undelivered form's household goes cold.
   claim keeps_leads(@trail[0], @visited, @leads, @delivery_days)
 
+  // A form is delivered just when its door has been paid for.
+  claim every form, day in @delivery_days {
+    (day is not none)
+      == any paid in @visited { is_door_for(@trail[0], @trail[0].forms[form], paid) }
+  }
+
 pub spec fn matches_in(place: Place, form: Form) -> Int { tally(place.census.groups, form.query()) }
 
 pub spec fn keeps_deliveries(before: Game, after: Game) -> Bool {
@@ -262,6 +268,11 @@ pub spec fn is_playable(country: Place) -> Bool {
     and every form in country.forms { matches_in(country, form) == 1 }
 }
 
+// These days are enough to pay for a route to every form's door.
+pub spec fn can_be_won(country: Place, days: Int) -> Bool {
+  any route: List<Address> { reaches_every_door(country, route) and route.size <= days }
+}
+
 // Delivers these forms in this order without a wrong turn, which is how an address is found after a
 // search.
 pub fn go_straight(country: Place, days_allowed: Size, order: [Size]) -> Game {
@@ -273,9 +284,15 @@ pub fn go_straight(country: Place, days_allowed: Size, order: [Size]) -> Game {
     every form in order { result.is_delivered(form) }
   }
 
+  // So can one with fewer, if any search at all could win it.
+  claim if is_playable(country) and can_be_won(country, days_allowed) {
+    every form in order { result.is_delivered(form) }
+  }
+
   var search = Game(country, days_allowed)
   for done, form in order {
     invariant search.visited.size <= fewest_days * done
+    invariant if is_playable(country) { has_no_wrong_turn(search) }
 
     go_to_door(edit search, form)
   }
@@ -286,12 +303,16 @@ pub fn go_straight(country: Place, days_allowed: Size, order: [Size]) -> Game {
 fn go_to_door(edit search: Game, form: Size) {
   require form < search.forms().size
   spec before = old search
-  spec is_fair = is_playable(before.trail[0]) and before.days_left() >= fewest_days
+  spec is_straight = is_playable(before.trail[0]) and has_no_wrong_turn(before)
+  spec is_fair = (is_playable(before.trail[0]) and before.days_left() >= fewest_days)
+    or (is_straight and can_be_won(before.trail[0], before.days_allowed))
   claim search.trail[0] == before.trail[0] and search.days_allowed == before.days_allowed
   claim search.visited.size <= before.visited.size + fewest_days
     and keeps_deliveries(before, search)
+  claim if is_straight { has_no_wrong_turn(search) }
   claim if is_fair { search.is_delivered(form) }
 
+  proof count_stays_open(search)
   for steps in 0..search.address.size {
     invariant if search.outcome() is :searching {
       search.address.size == before.address.size - steps
@@ -302,12 +323,17 @@ fn go_to_door(edit search: Game, form: Size) {
 
   for day in 0..fewest_days {
     invariant search.visited.size <= before.visited.size + day and keeps_deliveries(before, search)
+    invariant if is_straight { has_no_wrong_turn(search) }
     invariant if is_fair and not search.is_delivered(form) {
       day < fewest_days
         and search.trail[search.address.size].level.depth == day
         and matches_in(search.trail[search.address.size], before.trail[0].forms[form]) > 0
     }
 
-    if search.right_part(form) is some(part) { search.visit(part) }
+    proof count_stays_open(search)
+    if search.right_part(form) is some(part) {
+      proof right_part_is_on_the_way(search, search.trail[0].forms[form], part)
+      search.visit(part)
+    }
   }
 }

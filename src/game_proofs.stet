@@ -187,3 +187,123 @@ spec fn part_with(parts: [Place], form: Form) -> Int {
 
   parts.find_where(part => matches_in(part, form) > 0) else 0
 }
+
+spec fn is_door_for(country: Place, form: Form, address: [Size]) -> Bool {
+  place_at(country, address) is some(place) and place.level is :door and matches_in(place, form) > 0
+}
+
+spec fn lives_at(country: Place, form: Form, address: [Size]) -> Bool {
+  place_at(country, address) is some(place) and matches_in(place, form) > 0
+}
+
+// What a winner has paid for: each form's door, and nothing without the place that it's in.
+spec fn reaches_every_door(country: Place, route: [Address]) -> Bool {
+  has_no_gap = every paid in route {
+    paid.size == 1 or (paid.size > 1 and route.has(paid[..paid.size - 1]))
+  }
+
+  has_no_gap and every form in country.forms {
+    any paid in route { is_door_for(country, form, paid) }
+  }
+}
+
+// Every day so far was spent on the way to a lost household.
+spec fn has_no_wrong_turn(game: Game) -> Bool {
+  every paid in game.visited {
+    paid.size <= fewest_days
+      and any form in game.trail[0].forms { lives_at(game.trail[0], form, paid) }
+  }
+}
+
+proof fn right_part_is_on_the_way(game: Game, form: Form, part: Size) {
+  require part < game.parts.size, matches_in(game.parts[part], form) > 0
+  claim lives_at(game.trail[0], form, game.address + [part])
+  claim if is_playable(game.trail[0]) { game.address.size < fewest_days }
+
+  trail_is_at_its_address(game, game.address.size)
+  prove (game.address + [part])[..game.address.size] == game.address
+  if is_playable(game.trail[0]) { level_follows_depth(game, game.address.size) }
+}
+
+// The count can't close on a search with no wrong turn, if any search could win in its days.
+proof fn count_stays_open(search: Game) {
+  spec country = search.trail[0]
+  claim if is_playable(country)
+      and has_no_wrong_turn(search)
+      and can_be_won(country, search.days_allowed) {
+    search.is_won() or search.visited.size < search.days_allowed
+  }
+
+  if is_playable(country)
+      and has_no_wrong_turn(search)
+      and search.delivery_days.find_where(day => day is none) is some(form) {
+    prove every route: List<Address> {
+      if reaches_every_door(country, route) { search.visited.size < route.size }
+    } by {
+      if reaches_every_door(country, route) { a_win_takes_longer(search, route, form) }
+    }
+  }
+}
+
+// A winning route has all that this search has paid for, and this form's door besides.
+proof fn a_win_takes_longer(search: Game, route: [Address], form: Size) {
+  require is_playable(search.trail[0]), has_no_wrong_turn(search)
+  require form < search.delivery_days.size, search.delivery_days[form] is none
+  require reaches_every_door(search.trail[0], route)
+  claim search.visited.size < route.size
+
+  country = search.trail[0]
+  prove every paid in search.visited {
+    every lost in country.forms {
+      if lives_at(country, lost, paid) { route.has(paid) }
+    }
+  } by {
+    if lives_at(country, lost, paid) { is_on_every_route(country, route, lost, paid) }
+  }
+
+  pigeonhole(search.visited, paid => paid, route)
+}
+
+// There's only one way to a form's door, so a winning route has each place on it.
+proof fn is_on_every_route(country: Place, route: [Address], form: Form, address: Address) {
+  require is_playable(country), reaches_every_door(country, route), country.forms.has(form)
+  require 0 < address.size <= fewest_days, lives_at(country, form, address)
+  claim route.has(address)
+
+  if route.first_where(paid => is_door_for(country, form, paid)) is some(door) {
+    depth_at(country, door)
+    paid_above(country, route, form, door, address.size)
+    one_way_down(country, form, address, door[..address.size])
+  }
+}
+
+proof fn depth_at(country: Place, address: [Size]) {
+  require is_playable(country)
+  claim if place_at(country, address) is some(place) { place.level.depth <= address.size }
+
+  if address.size > 0 { depth_at(country, address[..address.size - 1]) }
+}
+
+proof fn paid_above(country: Place, route: [Address], form: Form, address: Address, depth: Int) {
+  require reaches_every_door(country, route), route.has(address)
+  require lives_at(country, form, address), 0 < depth <= address.size
+  claim route.has(address[..depth]) and lives_at(country, form, address[..depth])
+  decreases address.size - depth
+
+  if depth < address.size {
+    paid_above(country, route, form, address, depth + 1)
+    prove address[..depth + 1][..depth] == address[..depth]
+  }
+}
+
+proof fn one_way_down(country: Place, form: Form, a: [Size], b: [Size]) {
+  require matches_in(country, form) == 1, a.size == b.size
+  require lives_at(country, form, a), lives_at(country, form, b)
+  claim a == b and place_at(country, a) is some(place) and matches_in(place, form) == 1
+
+  last = a.size - 1
+  if last >= 0 and place_at(country, a[..last]) is some(above) {
+    one_way_down(country, form, a[..last], b[..last])
+    one_part_has_it(above.parts(), a[last], b[last], form)
+  }
+}

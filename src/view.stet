@@ -133,6 +133,11 @@ fn press(edit app: App, key: Key) {
     app.game.visited.is_empty() and app.page is :briefing and app.mode == old app.mode
   }
 
+  // The next game has the next number, and no key changes the days that were chosen.
+  claim app.country_number
+    == if is_new_game { old app.country_number +% 1 } else { old app.country_number }
+  claim app.chosen_days == old app.chosen_days
+
   match app.page {
     :briefing => press_in_briefing(edit app, usual_key(key))
     :report => if key is :char('n') { app.next_country() }
