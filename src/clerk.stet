@@ -80,6 +80,9 @@ fn search_here(edit desk: Desk, form: Size, clues: [List<Fact>]) {
     if not is_looking_for(desk, form) { return }
     if not is_street { desk.zoom_out() }
   }
+
+  // No lead has the household, and a part that isn't a lead can't have it.
+  prove every part in before.parts { matches_in(part, lost) == 0 }
 }
 
 // The parts that have all of a form's facts, the likeliest first.

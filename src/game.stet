@@ -292,6 +292,8 @@ pub fn go_straight(country: Place, days_allowed: Size, order: [Size]) -> Game {
   var search = Game(country, days_allowed)
   for done, form in order {
     invariant search.visited.size <= fewest_days * done
+
+    // So it never pays for anything that another winning route could do without.
     invariant if is_playable(country) { has_no_wrong_turn(search) }
 
     go_to_door(edit search, form)
@@ -330,7 +332,11 @@ fn go_to_door(edit search: Game, form: Size) {
         and matches_in(search.trail[search.address.size], before.trail[0].forms[form]) > 0
     }
 
-    proof count_stays_open(search)
+    // There's a day left for the next step.
+    prove if is_fair and not search.is_delivered(form) { search.outcome() is :searching } by {
+      count_stays_open(search)
+    }
+
     if search.right_part(form) is some(part) {
       proof right_part_is_on_the_way(search, search.trail[0].forms[form], part)
       search.visit(part)

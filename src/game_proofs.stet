@@ -52,7 +52,6 @@ pub proof fn one_county_and_different_streets(game: Game, form: Form, other: For
       and game.trail[depth].forms == game.trail[0].forms
       and matches_in(game.trail[depth], form) > 0
   } by {
-    same_forms(game, depth)
     matches_above(game, depth, form)
   }
 }
@@ -221,7 +220,6 @@ proof fn right_part_is_on_the_way(game: Game, form: Form, part: Size) {
   claim if is_playable(game.trail[0]) { game.address.size < fewest_days }
 
   trail_is_at_its_address(game, game.address.size)
-  prove (game.address + [part])[..game.address.size] == game.address
   if is_playable(game.trail[0]) { level_follows_depth(game, game.address.size) }
 }
 
@@ -290,10 +288,7 @@ proof fn paid_above(country: Place, route: [Address], form: Form, address: Addre
   claim route.has(address[..depth]) and lives_at(country, form, address[..depth])
   decreases address.size - depth
 
-  if depth < address.size {
-    paid_above(country, route, form, address, depth + 1)
-    prove address[..depth + 1][..depth] == address[..depth]
-  }
+  if depth < address.size { paid_above(country, route, form, address, depth + 1) }
 }
 
 proof fn one_way_down(country: Place, form: Form, a: [Size], b: [Size]) {
