@@ -7,6 +7,7 @@ A search game for the terminal. A census form has lost its address, and all that
     tmp/main 2027              # plays country no. 2027
     tmp/main --postbag         # plays a random postbag of three forms
     tmp/main --postbag 2027    # plays postbag no. 2027
+    tmp/main --days 30         # gives you 30 days, in either kind of game
 
 It needs a window of at least 80 by 20, and looks best with 24 rows or more and full color.
 
@@ -37,8 +38,15 @@ You hold one form at a time, and Tab takes the next for free. The top line, the 
 
 A place or a door that you've paid for is paid for all three. A knock delivers whichever form the household matches, in hand or not, and you win with the third delivery. The days turn red when you have no more than the undelivered forms' nearest leads would take, counting each form's zooms separately.
 
+## Choosing the days
+`--days N` gives you N days in place of the usual deadline, for any whole number from 7 to 99. It works with `--postbag` and with a number, in any order. It changes nothing else, and `n` starts the next number with the same `--days`.
+
+You're never given fewer days than the office clerk needs, who reads the same totals as you, so every game can still be won. If you ask for fewer, that game has just the clerk's days, and its briefing says so: `--days 7 2027` gives you 11.
+
+A postbag of 21 days or fewer is red from the start, since the zooms that its forms share are counted for each.
+
 ## What's proved
-These hold for every country and every postbag. They're about calls that return: that the game never crashes is only tested. They stop at the game's state, so what the screen shows of it is only tested too.
+These hold for every country and every postbag, whatever days you choose. They're about calls that return: that the game never crashes is only tested. They stop at the game's state, so what the screen shows of it is only tested too.
 - The counts in smaller places add up exactly to the place that contains them, for every fact and every combination of facts. Each door has one household.
 - Two searches of a country find the same places and counts at the same address, whatever was explored first and whichever form is in hand.
 - A plain game has the usual form. A postbag has that and two more, and no two share a trade, a number of children or a home.
@@ -50,14 +58,15 @@ These hold for every country and every postbag. They're about calls that return:
 - Enter on the map costs one day for a new place or door, and none for one that's been visited. Every other key is free, and so are the almanac, the briefing and the tints. Nothing is paid for twice. That each key press reaches this code, and just once, is only tested.
 - The report appears as soon as the last form is delivered or the last day is spent, and no sooner.
 - Going straight to each door, in any order, delivers every form within the days allowed.
-- A simulated clerk searches the country before each game, and always delivers every form. You get 11 days, or 24 for a postbag, or one more than the clerk took if that's longer. The clerk searches with no deadline, and that the same moves win with one is only tested.
+- A simulated clerk searches the country before each game, and always delivers every form. Without `--days`, you get 11 days, or 24 for a postbag, or one more than the clerk took if that's longer. The clerk searches with no deadline, and that the same moves win with one is only tested.
+- If you choose the days, you get exactly that many, or what the clerk took if that's longer. The country, its forms and the clerk's days are the same as without. `n` keeps your choice for the next number. Reading it from the command line is only tested.
 
 ## What the compiler checks
 The clerk can't peek. All that it has is the desk in src/desk.stet, which gives the forms, which of them are delivered, the kind of parts on the map and their totals of single facts, and the almanac. Code in the clerk that reads the game behind the desk, or copies the desk to try a move for free, doesn't compile. The desk's totals are proved to be the parts' own, but the compiler doesn't stop an edit to that file from giving out more. Nobody but the clerk can spend a day in the search that sets the deadline.
 
 ## What's only tested
-- The screen shows all that the clerk uses. A test's player, who can only read the screen and follows the clerk's rule, takes exactly the clerk's days in 30 countries, one of which takes 23, and in 12 postbags, one of which takes 33.
-- The screen tells the truth. Tests read it back and compare it with the game: the ledger with its bars and marks, the map's labels and tints, the houses of a street, the status line, the forms and the days, on and off the right trail and in windows from 80 by 20 to 200 by 60. They read the almanac, the briefing and the report too.
+- The screen shows all that the clerk uses. A test's player, who can only read the screen and follows the clerk's rule, takes exactly the clerk's days in 30 countries, one of which takes 23, and in 12 postbags, one of which takes 33. In five games, those two among them, it also wins with just the clerk's days.
+- The screen tells the truth. Tests read it back and compare it with the game: the ledger with its bars and marks, the map's labels and tints, the houses of a street, the status line and its color, the forms and the days, on and off the right trail and in windows from 80 by 20 to 200 by 60. They read the almanac, the briefing and the report too.
 - Only a total of 0 is gray, in full color, in 256 colors and in 16.
 - The parts of a place are of about the same size.
 - The days are red just when the leads that have been shown leave none to spare.
