@@ -1,0 +1,22 @@
+# Reviews
+
+## 2027-01-07, at 371e1a3 (after `--days`)
+No bug found.
+
+### What I tried
+- The built program in a terminal of 80 by 20: the ticket's seven cases, and the green line in full color, 256 colors and 16. Also knocking again on a delivered door, delivering a form that isn't in hand, losing with one form delivered, keys in a report, `n` twice, `n` after country 4294967295, resizing between 1 by 1 and 500 by 150 in a game, and odd values of `--days`.
+- The rest used a caller that isn't committed. In 200,000 countries and 150,000 postbags, each form's door was found within the clerk's days, and the almanac pointed to just its household's animal. The clerk needed at most 23 days, or 34 in a postbag (no. 146894).
+- Every street of 400 countries and 600 postbags: no panic, no empty street, and none with more than 51 doors.
+- The briefing with `--days 7`, and the top and status lines on the way to each door, in 1,000 countries and 600 postbags: nothing is cut off at 80 by 20.
+- 600 games of random keys, with random days and windows, each played to its report: no panic, and on a sample of their screens the days, the selected row and the sums were the game's.
+
+### For the owner to decide
+README.md or NOTES.md gives the first four as rules, so I don't count them as bugs.
+1. **A tight `--days` often isn't what you get.** The ticket says N days, but the game gives the clerk's if those are more (the open question in NOTES.md). That happens in 84% of countries with `--days 7` and 39% with `--days 9`, and in 67% of postbags with `--days 18`. `--days 7 2027` says "You have 11 days in all, as 7 are too few", though rows 4, 5, 5, 5, 2 and 2 and door 7 win it in 7. Should a player get N days whenever going straight would fit in them?
+2. **Red says little in a tight postbag.** `--postbag --days 21 2024` is red before the first move, though it can be won in 15 days and the clerk needs 16. So is every postbag of 21 days or fewer, which is the tighter game that the ticket asks for. Should the zooms that the forms may share be counted once?
+3. **A lost game can go on with no warning.** With `--days 8 2000`, going into all seven provinces leaves 1 day for a route of 6, and the game goes on. NOTES.md adds that on a false lead the days may not even be red.
+4. **With just the clerk's days, following the clerk's rule leaves no day to spare.** The briefing only says to try the place that's "strong" in the facts, and the exact weighing is only in NOTES.md. So a player who weighs a close call another way can lose a game whose days were raised to be enough. The usual deadline always has one more.
+5. `--days ten --days 9 2000` starts a game of 9 days. The last `--days` counts, and an earlier bad one isn't refused.
+
+### What's called proved
+No claim says that `n` opens the next number's country. In a copy where `n` raised the number but replayed the old country with its old days, `stet prove` passed, and a test failed. The committed code is right.
