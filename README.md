@@ -46,7 +46,7 @@ You're never given fewer days than the office clerk needs, who reads the same to
 A postbag of 21 days or fewer is red from the start, since the zooms that its forms share are counted for each.
 
 ## What's proved
-These hold for every country and every postbag, whatever days you choose. They're about calls that return: that the game never crashes is only tested. They stop at the game's state, so what the screen shows of it is only tested too.
+These hold for every country and every postbag, whatever days you choose. The proofs cover the game's rules. That the command line and each key press are read correctly, that the screen shows the truth and that the game never crashes are only tested.
 - The counts in smaller places add up exactly to the place that contains them, for every fact and every combination of facts. Each door has one household.
 - Two searches of a country find the same places and counts at the same address, whatever was explored first and whichever form is in hand.
 - A plain game has the usual form. A postbag has that and two more, and no two share a trade, a number of children or a home.
@@ -55,11 +55,13 @@ These hold for every country and every postbag, whatever days you choose. They'r
 - A postbag's households live in one county, on different streets.
 - Tab takes the next undelivered form, wrapping round, and so does delivering the one in hand. Nothing else changes the form in hand.
 - A ✗ never marks a place where the household of the form in hand lives. That it appears when it should is only tested.
-- Enter on the map costs one day for a new place or door, and none for one that's been visited. Every other key is free, and so are the almanac, the briefing and the tints. Nothing is paid for twice. That each key press reaches this code, and just once, is only tested.
+- Enter on the map costs one day for a new place or door, and none for one that's been visited. Every other key is free, and so are the almanac, the briefing and the tints. Nothing is paid for twice.
 - The report appears as soon as the last form is delivered or the last day is spent, and no sooner.
-- Going straight to each door, in any order, delivers every form within the days allowed.
-- A simulated clerk searches the country before each game, and always delivers every form. Without `--days`, you get 11 days, or 24 for a postbag, or one more than the clerk took if that's longer. The clerk searches with no deadline, and that the same moves win with one is only tested.
-- If you choose the days, you get exactly that many, or what the clerk took if that's longer. The country, its forms and the clerk's days are the same as without. `n` keeps your choice for the next number. Reading it from the command line is only tested.
+- A simulated clerk searches the country before each game, with no deadline, and always delivers every form.
+- Without `--days`, you get 11 days (24 for a postbag), or one more than the clerk took if that's longer.
+- With `--days N`, you get N days, or what the clerk took if that's longer. The country, its forms and the clerk's days are the same as without.
+- The days are enough to go straight to each door, in any order, and deliver every form. That they're enough if you don't know the addresses, and search as the clerk does, is only tested.
+- `n` goes on to the next number, in the same kind of game and with the same `--days`. That it has the same country and deadline as starting that number afresh is only tested.
 
 ## What the compiler checks
 The clerk can't peek. All that it has is the desk in src/desk.stet, which gives the forms, which of them are delivered, the kind of parts on the map and their totals of single facts, and the almanac. Code in the clerk that reads the game behind the desk, or copies the desk to try a move for free, doesn't compile. The desk's totals are proved to be the parts' own, but the compiler doesn't stop an edit to that file from giving out more. Nobody but the clerk can spend a day in the search that sets the deadline.
