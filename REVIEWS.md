@@ -20,3 +20,18 @@ README.md or NOTES.md gives the first four as rules, so I don't count them as bu
 
 ### What's called proved
 No claim says that `n` opens the next number's country. In a copy where `n` raised the number but replayed the old country with its old days, `stet prove` passed, and a test failed. The committed code is right.
+
+## 2027-01-07, at 21af593 (a second look)
+No bug found. The five points above still stand. What README.md calls proved wasn't checked again.
+
+### What I tried
+- Odd input to the built program at 80 by 20: Esc followed at once by another key, LF, CR LF and the keypad's Enter, a paste that holds Enters and a `q`, bad UTF-8, Alt and function keys, mouse reports, and keys typed while the window is too small. None spent a day wrongly or jammed the keys.
+- The terminal: Ctrl-Z and `fg` bring back the same screen, SIGTERM puts the terminal back, closing it ends the game, and piped input or output is refused with a message. The game can be played with `TERM=dumb`, `TERM=vt100` or `LANG=C`. A burst of 1,000 keys at 250 by 70 took under 2 seconds.
+- Postbag no. 2024 at 80 by 20: Tab in the almanac, and the report after a win and after a loss with `--days 7`. Also country numbers such as `+5`, `007`, `0x10`, 4294967296 and an empty one, and `--days=9`.
+- With a caller that isn't committed, 48,000 maps from all six levels, on and off the right trail, each in four tints and six windows from 80 by 20 to 200 by 50: no panic, no labels that touch, and every name and total on its own part.
+- With the same caller, every place on the way to each door in 100,000 countries and 100,000 postbags, and every place in 250 of each: above the streets, no part is twice the size of another in its place, and streets have 3 to 55 doors.
+
+### For the owner to decide
+No rule forbids either of these, so I don't count them as bugs.
+1. **Holding Enter down spends days.** Enter leaves the briefing, zooms and knocks, so 30 of them at the start of country 2027 go down the first row to a wrong door, and use 7 of its 12 days. It stops there, since knocking again is free.
+2. **With `NO_COLOR=1`, the map's tints and a street's houses don't show.** The game can still be played from the ledger, which has every total.
