@@ -532,3 +532,46 @@ test "the top line is true for any chosen days" (
     expect days_are_red(screen) == (player.app.game.days_left() <= days_by_leads(player.app))
   }
 }
+
+// Goes into each of these provinces and back, counting from 1, and returns the last screen.
+fn look_into(edit player: Player, provinces: [Size]) -> Screen {
+  for row in provinces { _ = player.types("{player.keys_to(row - 1)}\r{back}") }
+  player.sees("")
+}
+
+// The way to each door of postbag 2024: how far to go back, and then the rows, counting from 1.
+const straight_route: List<(Size, List<Size>)> = [
+  (0, [5, 3, 2, 7, 4, 4, 14]),
+  (4, [3, 7, 4, 2, 21]),
+  (2, [1, 4, 22]),
+]
+
+// Takes that route, and returns the map as it is before each day that's spent.
+fn take_straight_route(edit player: Player) -> List<Screen> {
+  var screens = List<Screen>()
+  for (steps_back, rows) in straight_route {
+    _ = player.types(back.repeat(steps_back))
+    for row in rows {
+      if player.app.page is :search { screens.push(player.sees("")) }
+      _ = player.takes_rows([row])
+    }
+  }
+
+  screens
+}
+
+test "a postbag that's won with a day to spare is never red" {
+  var player = Player(2024, (80, 24), :postbag, each(16, 21))
+  expect take_straight_route(edit player).map(days_are_red) == List.filled(15, false)
+  expect player.app.game.is_won() and player.app.game.visited.size == 15
+}
+
+test "a postbag with no day to spare turns red once the totals show it" {
+  var player = Player(2024, (80, 24), :postbag, 16)
+  _ = look_into(edit player, [3])
+  screens = take_straight_route(edit player)
+  expect screens.map(days_are_red) == List.filled(10, false) + List.filled(5, true)
+  expect screens[10].line(0).ends_with(" 5 days left")
+  expect screens[10].line(1).contains(" › Nettlebury Tab ")
+  expect player.app.game.is_won() and player.app.game.days_left() == 0
+}
