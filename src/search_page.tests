@@ -1,5 +1,5 @@
 // The player decides by this page, so these tests read all of it and compare it with the game.
-import random
+import random { Rng }
 import vectors { vec2 }
 import extra/tui { Color }
 import ./game { Game }
@@ -449,16 +449,40 @@ test "a lead that has been tried isn't counted on, even after going into its pro
   expect screen.text.contains(" 7 days left") and days_are_red(screen)
 }
 
-// The days that it takes to deliver the form from here, for someone who knows the address.
+// The days that it takes to deliver every form from here, for someone who knows the addresses.
 fn days_to_go_straight(take game: Game) -> Int {
   spent = game.visited.size
-  while not game.address.is_empty() { game.zoom_out() }
-  for _ in 0..7 {
-    if game.right_part(0) is some(part) { game.visit(part) }
+  for form in 0..game.forms().size {
+    for _ in 0..6 { game.zoom_out() }
+    for _ in 0..7 {
+      if game.right_part(form) is some(part) { game.visit(part) }
+    }
   }
 
   // It's more than there are, if the count closed first.
   game.visited.size - spent + if game.is_won() { 0 } else { 1 }
+}
+
+// Keys for one move, which is most often toward the door of some undelivered form.
+fn some_move(player: Player, edit rng: Rng) -> Text {
+  game = player.app.game
+  forms = List.filled_by(game.forms().size, at => Size(at)).filter(at => not game.is_delivered(at))
+  ways = forms.filter_map(form => game.right_part(form))
+  part = if rng.chance(0.2) { rng.below(game.parts.size) } else { rng.choice(ways) }
+  if part is some(row) and rng.chance(0.9) { player.keys_to(row) + "\r" } else { "{back}" }
+}
+
+// This knows nothing of how the warning is worked out. The days are few, so that games get tight.
+test "a warning about the days is never a false alarm" {
+  set_time_limit(120s)
+  number = each(0..16)
+  var player = Player(u32(number), (80, 20), each(:plain, :postbag), 7 + number)
+  var screen = player.sees(""), rng = random.new(number)
+  while player.app.page is :search {
+    spare = player.app.game.days_left() - days_to_go_straight(player.app.game)
+    if days_are_red(screen) { expect spare <= 0 }
+    screen = player.sees(some_move(player, edit rng) + tab.repeat(rng.below(3)))
+  }
 }
 
 // So the color can't give away whether a lead is the right one.
