@@ -36,14 +36,15 @@ A lead is an untried place or door that you've seen with all three facts. A plac
 
 You hold one form at a time, and Tab takes the next for free. The top line, the ledger's first three columns, the marks and the almanac follow the form in hand, and each form keeps its own tint and last column. At the top right, `[1] 2 ✓3` says that you hold the first form and have delivered the third.
 
-A place or a door that you've paid for is paid for all three. A knock delivers whichever form the household matches, in hand or not, and you win with the third delivery. The days turn red when you have no more than the undelivered forms' nearest leads would take, counting each form's zooms separately.
+A place or a door that you've paid for is paid for all three. A knock delivers whichever form the household matches, in hand or not, and you win with the third delivery.
+
+## When the days run short
+The days turn red when you have no more left than the best case: the fewest that the leads you've seen could take, with one lead for each undelivered form. Forms with the same lead may share its zooms down to a ward, but each needs its own street and door. So the best case starts at 7 days, or 11 in a postbag.
 
 ## Choosing the days
 `--days N` gives you N days in place of the usual deadline, for any whole number from 7 to 99. It works with `--postbag` and with a number, in any order. It changes nothing else, and `n` starts the next number with the same `--days`.
 
 You're never given fewer days than the office clerk needs, who reads the same totals as you, so every game can still be won. If you ask for fewer, that game has just the clerk's days, and its briefing says so: `--days 7 2027` gives you 11.
-
-A postbag of 21 days or fewer is red from the start, since the zooms that its forms share are counted for each.
 
 ## What's proved
 These hold for every country and every postbag, whatever days you choose. The proofs cover the game's rules. That the command line and each key press are read correctly, that the screen shows the truth and that the game never crashes are only tested.
@@ -71,7 +72,7 @@ The clerk can't peek. All that it has is the desk in src/desk.stet, which gives 
 - The screen tells the truth. Tests read it back and compare it with the game: the ledger with its bars and marks, the map's labels and tints, the houses of a street, the status line and its color, the forms and the days, on and off the right trail and in windows from 80 by 20 to 200 by 60. They read the almanac, the briefing and the report too.
 - Only a total of 0 is gray, in full color, in 256 colors and in 16.
 - The parts of a place are of about the same size.
-- The days are red just when the leads that have been shown leave none to spare.
+- The days are red just when the leads that have been shown leave none to spare, as a slow model finds by trying every choice of leads. They're never red while a win with a day to spare is possible.
 - Weighing the totals pays. The clerk finishes within 11 days in at least four countries out of five, and within 24 in at least three postbags out of four. In either game, a player who only avoids zeros does so in fewer than one in three.
 - The almanac points to one animal for each form, and it's the household's.
 - Which row a key selects and which tint it chooses, that each place keeps its row and each form its tint, that keys are ignored in a window that's too small, and that each part has room on the map.

@@ -1,6 +1,7 @@
 // One search: where the player is, what they've paid to see, and how it ends.
 import ./census { tally }
 import ./household { Form, Query, are_distinct }
+import ./leads { Lead, best_case }
 import ./place { Place, level_below }
 
 part game_proofs
@@ -10,10 +11,7 @@ pub type Address = List<Size>
 
 pub type Outcome = searching | delivered | count_closed
 
-// A place or a door that has been on the map with all of a form's facts, and hasn't been visited.
 // Here and below, a form goes by its position in the country's list.
-data Lead { form: Size, address: Address }
-
 pub type Game {
   // The country, and then each place on the way down to the one that's on the map.
   pub readonly trail: List<Place>,
@@ -122,17 +120,10 @@ pub fn Game.here(self) -> read Place { @trail[@address.size] }
 
 pub fn Game.days_left(self) -> Size { @days_allowed - @visited.size }
 
-// Whether a day would be left over if each undelivered form's nearest lead were the right one. The
-// way back to a lead is free. This only goes by totals that have been shown, so it gives nothing
-// away.
+// Whether a day would be left over in the best case that the leads allow.
 pub fn Game.has_days_to_spare(self) -> Bool {
-  var needed = 0
-  for form in 0..@forms().size {
-    if @is_delivered(form) { continue }
-    leads = @leads.filter(lead => lead.form == form)
-    needed += leads.map(lead => fewest_days + 1 - lead.address.size).min() else return false
-  }
-
+  forms = List.filled_by(@delivery_days.size, form => Size(form))
+  needed = best_case(@leads, forms.filter(form => not @is_delivered(form))) else return false
   @days_left() > needed
 }
 

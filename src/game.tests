@@ -153,7 +153,7 @@ test "a door and a parish leave a day to spare of 6, and none of 5" {
   }
 }
 
-test "a zoom that the forms would share is counted for each" {
-  country = place.postbag_country(1)
-  expect Game(country, 22).has_days_to_spare() and not Game(country, 21).has_days_to_spare()
+test "the best case starts at 7 days in a plain game, and 11 in a postbag" (seed: Int) {
+  (country, days) = each((place.country(seed), 7), (place.postbag_country(seed), 11))
+  expect Game(country, days + 1).has_days_to_spare() and not Game(country, days).has_days_to_spare()
 }

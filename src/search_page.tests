@@ -2,7 +2,8 @@
 import random { Rng }
 import vectors { vec2 }
 import extra/tui { Color }
-import ./game { Game }
+import ./best_case_model { try_every_choice }
+import ./game { Address, Game }
 import ./household { Animal, Children, Fact, Home, Query, Trade }
 import ./place { Place }
 import ./player { Player, back, tab }
@@ -137,37 +138,34 @@ fn totals_of(place: Place, facts: [Fact]) -> List<Int> {
 
 fn was_visited(app: App, part: Size) -> Bool { app.game.visited.has(app.game.address + [part]) }
 
-// The days that a form's nearest lead in this place would take, if there's one left. This searches
-// the paid places afresh, and doesn't use the game's list of leads.
-fn nearest_lead(app: App, form: Form, place: Place, address: List<Size>) -> Int? {
-  if totals_of(place, form.facts()).has(0) { return none }
-  if not address.is_empty() and not app.game.visited.has(address) { return 8 - address.size }
-  if place.level is :door { return none }
-  var days = List<Int>()
-  for at, part in place.parts() {
-    if nearest_lead(app, form, part, address + [at]) is some(inner) { days.push(inner) }
-  }
-
-  days.min()
+// A form's leads in this place. This searches the paid places afresh, and doesn't use the game's
+// list of leads.
+fn leads_in(app: App, form: Form, place: Place, address: Address) -> List<Address> {
+  if totals_of(place, form.facts()).has(0) { return [] }
+  if not address.is_empty() and not app.game.visited.has(address) { return [address] }
+  if place.level is :door { return [] }
+  var found = List<Address>()
+  for at, part in place.parts() { found.append(leads_in(app, form, part, address + [at])) }
+  found
 }
 
-// The days that the undelivered forms' nearest leads would take together.
+// The best case, by those leads and a slow model.
 fn days_by_leads(app: App) -> Int {
-  var days = 0
+  var choices = List<List<Address>>()
   for at, form in app.game.trail[0].forms {
     if app.game.delivery_days[at] is none {
-      days += nearest_lead(app, form, app.game.trail[0], []) else panic("its door is untried")
+      choices.push(leads_in(app, form, app.game.trail[0], []))
     }
   }
 
-  days
+  try_every_choice(choices) else panic("each form's door is untried")
 }
 
 fn true_mark(app: App, part: Size) -> Str {
   if not was_visited(app, part) { return "" }
   place = app.game.parts[part]
-  lead = nearest_lead(app, form_of(app), place, app.game.address + [part])
-  if place.level is :door or lead is not none { return "✓" }
+  leads = leads_in(app, form_of(app), place, app.game.address + [part])
+  if place.level is :door or not leads.is_empty() { return "✓" }
 
   // Whatever the rule, a cross mustn't put the player off the right trail.
   expect place.total(form_of(app).query()) == 0
