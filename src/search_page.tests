@@ -525,10 +525,15 @@ test "the briefing, the map and the report go by the chosen days" {
   expect report.contains("You took 7 of your 9 days.") and report.contains(" needs 7 days.")
 }
 
-test "seven days are red from the start, and the last of them can deliver the form" {
+test "seven days are red from the start but never too few, and the last can deliver the form" {
   var player = Player(2073, (80, 20), days: 7)
-  expect days_are_red(player.sees(""))
-  report = player.takes_rows([5, 3, 6, 5, 2, 6, 28]).story().prose
+  for row in [5, 3, 6, 5, 2, 6, 28] {
+    screen = player.sees("")
+    expect days_are_red(screen) and not says_too_few(screen)
+    _ = player.takes_rows([row])
+  }
+
+  report = player.sees("").story().prose
   expect report.starts_with("DELIVERED ") and report.contains("You took 7 of your 7 days.")
   next = player.sees("n").story()
   expect next.form[1] == "Country no. 2074" and next.prose.contains("You have 7 days in all.")
@@ -596,4 +601,53 @@ test "a postbag with no day to spare turns red once the totals show it" {
   expect screens[10].line(0).ends_with(" 5 days left")
   expect screens[10].line(1).contains(" › Nettlebury Tab ")
   expect player.app.game.is_won() and player.app.game.days_left() == 0
+}
+
+fn says_too_few(screen: Screen) -> Bool { screen.line(0).ends_with(" left, too few") }
+
+test "a plain game says when its days are too few, and goes on" {
+  var player = Player(2000, (80, 20), days: 8)
+  first = look_into(edit player, [1])
+  expect first.line(0).ends_with(" 7 days left") and not days_are_red(first)
+  second = look_into(edit player, [2])
+  expect second.line(0).ends_with(" 6 days left") and days_are_red(second)
+  third = look_into(edit player, [3])
+  expect third.line(0).ends_with(" 5 days left, too few") and days_are_red(third)
+  expect look_into(edit player, [4, 5, 6, 7]).line(0).ends_with(" 1 day left, too few")
+
+  again = player.takes_rows([1])
+  expect again.line(0).ends_with(" 1 day left, too few") and again.line(1).ends_with(" › Jorania")
+}
+
+test "a postbag says when its days are too few, and a form can still be delivered" {
+  var player = Player(2024, (80, 24), :postbag, 16)
+  _ = look_into(edit player, [3, 4])
+  screens = take_straight_route(edit player)
+  expect screens.map(days_are_red) == List.filled(5, false) + List.filled(9, true)
+  expect screens.map(says_too_few) == List.filled(10, false) + List.filled(4, true)
+
+  places: List<(Text, Size)> = [("Plumley", 10), ("Hazelley", 9), ("Nettlebury", 4)]
+  for (name, left) in places {
+    expect screens[14 - left].line(0).contains(" {left} days left")
+    expect screens[14 - left].line(1).contains(" › {name} Tab ")
+  }
+
+  game = player.app.game
+  expect game.delivery_days == [9, 14, none]
+  expect game.outcome() is :count_closed and game.here().name == "Ivy Yard"
+}
+
+test "too few days fit beside every form in the smallest window" {
+  var player = Player(2024, (80, 20), :postbag, 16)
+  fourth = look_into(edit player, [1, 2, 3, 4])
+  expect fourth.line(0).ends_with(" 12 days left") and not days_are_red(fourth)
+  fifth = look_into(edit player, [6])
+  expect fifth.line(0).ends_with(" 11 days left") and days_are_red(fifth)
+
+  _ = look_into(edit player, [7])
+  screen = player.sees(tab.repeat(each(0..3)))
+  Form { trade, children, home } = form_of(player.app)
+  expect screen.line(0)
+    == "Find {trade.phrase}, {children.phrase} and {home.phrase} 10 days left, too few"
+  expect days_are_red(screen)
 }
