@@ -47,10 +47,7 @@ test "a postbag's page is true with any form in hand, all the way to the end" {
     part = if rng.chance(0.2) { rng.below(game.parts.size) } else { game.right_part(form) }
     move = if part is some(row) { player.keys_to(row) + "\r" } else { "{back}" }
     screen = player.sees(move + tab.repeat(rng.below(3)) + "f".repeat(rng.below(3)))
-    if player.app.page is :search {
-      expect_true_page(player.app, screen)
-      expect days_are_red(screen) == (player.app.game.days_left() <= days_by_leads(player.app))
-    }
+    if player.app.page is :search { expect_true_page(player.app, screen) }
   }
 }
 
@@ -175,12 +172,15 @@ fn true_mark(app: App, part: Size) -> Str {
 fn expect_true_header(app: App, screen: Screen) {
   spent = app.game.visited.size
   left = app.game.days_allowed - spent
-  has_gauge = app.game.days_allowed <= screen.cells[0].size - 66
+  best = days_by_leads(app)
+  warning = if left < best { ", too few" } else { "" }
+  has_gauge = app.game.days_allowed + warning.size <= screen.cells[0].size - 66
   gauge = if has_gauge { "{"●".repeat(left)}{"○".repeat(spent)} " } else { "" }
   days = if left == 1 { "1 day" } else { "{left} days" }
   Form { trade, children, home } = form_of(app)
   form = "{trade.phrase}, {children.phrase} and {home.phrase}"
-  expect screen.line(0) == "Find {form} {gauge}{days} left"
+  expect screen.line(0) == "Find {form} {gauge}{days} left{warning}"
+  expect days_are_red(screen) == (left <= best)
 
   var line = screen.line(1), room = screen.cells[1].size
   if app.mode is :postbag {
@@ -409,6 +409,8 @@ fn days_are_red(screen: Screen) -> Bool {
   color == alarm.color()
 }
 
+fn says_too_few(screen: Screen) -> Bool { screen.line(0).ends_with(" left, too few") }
+
 test "going back doesn't turn the days red, since the way down again is free" {
   var player = Player(2027)
   for row in [4, 5, 5, 5, 2, 2] { _ = player.types(player.keys_to(row - 1) + "\r") }
@@ -479,12 +481,13 @@ test "a warning about the days is never a false alarm" {
   while player.app.page is :search {
     spare = player.app.game.days_left() - days_to_go_straight(player.app.game)
     if days_are_red(screen) { expect spare <= 0 }
+    if says_too_few(screen) { expect spare < 0 }
     screen = player.sees(some_move(player, edit rng) + tab.repeat(rng.below(3)))
   }
 }
 
 // So the color can't give away whether a lead is the right one.
-test "the days are red just when the leads on the screens so far leave none to spare" {
+test "the days are red, or too few, just when the leads on the screens so far say so" {
   set_time_limit(120s)
   country = each(0..12)
   var player = Player(u32(country), (80, 70)), rng = random.new(country)
@@ -498,6 +501,7 @@ test "the days are red just when the leads on the screens so far leave none to s
 
     left = player.app.game.days_left()
     expect days_are_red(screen) == leads.all(lead => left <= 8 - lead.size)
+    expect says_too_few(screen) == leads.all(lead => left < 8 - lead.size)
 
     // The red is never a false alarm.
     if days_are_red(screen) { expect days_to_go_straight(player.app.game) >= left }
@@ -556,7 +560,6 @@ test "the top line is true for any chosen days" (
   for _ in 0..3 {
     screen = player.sees("\r{tab}")
     expect_true_header(player.app, screen)
-    expect days_are_red(screen) == (player.app.game.days_left() <= days_by_leads(player.app))
   }
 }
 
@@ -603,8 +606,6 @@ test "a postbag with no day to spare turns red once the totals show it" {
   expect player.app.game.is_won() and player.app.game.days_left() == 0
 }
 
-fn says_too_few(screen: Screen) -> Bool { screen.line(0).ends_with(" left, too few") }
-
 test "a plain game says when its days are too few, and goes on" {
   var player = Player(2000, (80, 20), days: 8)
   first = look_into(edit player, [1])
@@ -650,4 +651,17 @@ test "too few days fit beside every form in the smallest window" {
   expect screen.line(0)
     == "Find {trade.phrase}, {children.phrase} and {home.phrase} 10 days left, too few"
   expect days_are_red(screen)
+}
+
+test "the dots give way to too few days, and the form never does" {
+  var player = Player(2024, (80, 20), :postbag, 16)
+  _ = look_into(edit player, [1, 2, 3, 4, 6, 7])
+  _ = player.types(tab.repeat(each(0..3)))
+  for columns in 80..100 {
+    expect_true_header(player.app, Screen(draw(player.app, columns, 20)))
+  }
+
+  expect Screen(draw(player.app, 100, 20))
+    .line(0)
+    .ends_with(" ●●●●●●●●●●○○○○○○ 10 days left, too few")
 }
