@@ -11,8 +11,8 @@
 5. The days that I'm given are enough to go straight to each door and deliver every form.
 6. They're also enough for someone who can only read what I can.
 7. A ✗ never marks a place where the household of the form in hand lives.
-8. The days are never red while I could still win with a day to spare.
-9. The warning goes only by totals that I've been shown, and not by where I stand or which form I hold. It never gives an address away.
+8. The days are never red while I could still win with a day to spare, and never "too few" while I could still win.
+9. Both warnings go only by totals that I've been shown, and not by where I stand or which form I hold. They never give an address away.
 
 ## Other rules
 - The plain game's form, which is also a postbag's first, always lists a beekeeper, three children and a houseboat. A postbag's other two vary with its number, and no two of its forms share a trade, a number of children or a home.
@@ -22,9 +22,10 @@
 - Without `--days`, a plain game has 11 days and a postbag 24, or one more than the clerk needs if that's longer.
 - With `--days N`, from 7 to 99, a game has N days, or just what the clerk needs if that's longer. It changes nothing but the deadline.
 - A lead for a form is an untried place or door that I've seen with all three of its facts. The clerk takes the forms in order, each from where the last was delivered. Of the parts that are leads or have one left in them, the clerk always tries the one that would have the most matches if its traits were mixed at random, and goes back when there's none. For a province or a county, the clerk multiplies the matches of all the forms.
-- The count closes as soon as the last day is spent, unless that delivered the last form. A game that can't be won any more goes on until then, since ending it would give the trail away.
+- The count closes as soon as the last day is spent, unless that delivered the last form. A game that can't be won any more goes on until then, even once its days are too few, so that I can deliver what I can.
 - The best case is the smallest total over every way to choose one lead for each undelivered form, whichever counties the leads are in. Forms that choose the same lead share the zooms from it down to a ward. Each form then counts a day for its own street and a day for its door, or just the door if that's its lead. The way back to a lead is free.
-- The days are red when I have no more left than the best case. On a false lead, they may not be red though the game is already lost.
+- The days are red when I have no more left than the best case, and "too few" when I have fewer. On a false lead, neither may show though the game is already lost.
+- The top line always has the whole form. Its dots, one for each day, are left out if the longest form would crowd them, so "too few" may take their place.
 - A place that I've paid for shows ✗ in place of ✓, in the ledger and on the map, when no lead for the form in hand is left in it at any depth. Doors keep their ticks.
 - Going into a place again selects the row that I last had there, whichever form I held.
 - Tab, on the map or in the almanac, takes the next undelivered form, and keeps the selected row or animal. Each form has its own tint and last column.

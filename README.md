@@ -41,6 +41,8 @@ A place or a door that you've paid for is paid for all three. A knock delivers w
 ## When the days run short
 The days turn red when you have no more left than the best case: the fewest that the leads you've seen could take, with one lead for each undelivered form. Forms with the same lead may share its zooms down to a ward, but each needs its own street and door. So the best case starts at 7 days, or 11 in a postbag.
 
+With fewer left than that, the top line says so, as in `5 days left, too few`. You can't win any more, but the game goes on until the last day, so you can still deliver what you can.
+
 ## Choosing the days
 `--days N` gives you N days in place of the usual deadline, for any whole number from 7 to 99. It works with `--postbag` and with a number, in any order. It changes nothing else, and `n` starts the next number with the same `--days`.
 
@@ -72,7 +74,7 @@ The clerk can't peek. All that it has is the desk in src/desk.stet, which gives 
 - The screen tells the truth. Tests read it back and compare it with the game: the ledger with its bars and marks, the map's labels and tints, the houses of a street, the status line and its color, the forms and the days, on and off the right trail and in windows from 80 by 20 to 200 by 60. They read the almanac, the briefing and the report too.
 - Only a total of 0 is gray, in full color, in 256 colors and in 16.
 - The parts of a place are of about the same size.
-- The days are red just when the leads that have been shown leave none to spare, as a slow model finds by trying every choice of leads. They're never red while a win with a day to spare is possible.
+- The days are red, or too few, just when the leads that have been shown say so, as a slow model finds by trying every choice of leads. Neither is ever a false alarm.
 - Weighing the totals pays. The clerk finishes within 11 days in at least four countries out of five, and within 24 in at least three postbags out of four. In either game, a player who only avoids zeros does so in fewer than one in three.
 - The almanac points to one animal for each form, and it's the household's.
 - Which row a key selects and which tint it chooses, that each place keeps its row and each form its tint, that keys are ignored in a window that's too small, and that each part has room on the map.

@@ -11,6 +11,9 @@ pub type Address = List<Size>
 
 pub type Outcome = searching | delivered | count_closed
 
+// How the days that are left compare with the best case that the leads allow.
+pub type Outlook = days_to_spare | none_to_spare | too_few
+
 // Here and below, a form goes by its position in the country's list.
 pub type Game {
   // The country, and then each place on the way down to the one that's on the map.
@@ -120,11 +123,16 @@ pub fn Game.here(self) -> read Place { @trail[@address.size] }
 
 pub fn Game.days_left(self) -> Size { @days_allowed - @visited.size }
 
-// Whether a day would be left over in the best case that the leads allow.
-pub fn Game.has_days_to_spare(self) -> Bool {
+pub fn Game.outlook(self) -> Outlook {
   forms = List.filled_by(@delivery_days.size, form => Size(form))
-  needed = best_case(@leads, forms.filter(form => not @is_delivered(form))) else return false
-  @days_left() > needed
+  needed = best_case(@leads, forms.filter(form => not @is_delivered(form))) else return :too_few
+  if @days_left() > needed {
+    :days_to_spare
+  } else if @days_left() == needed {
+    :none_to_spare
+  } else {
+    :too_few
+  }
 }
 
 pub fn Game.is_delivered(self, form: Size) -> Bool { @delivery_days[form] is not none }

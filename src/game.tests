@@ -133,8 +133,9 @@ test "the last day wins a postbag only if it delivers the last form" {
   expect closed.outcome() is :count_closed and closed.delivery_days == [12, none, 7]
 }
 
-test "a door and a parish leave a day to spare of 6, and none of 5" {
-  left = each(5, 6)
+test "a door and a parish leave a day to spare of 6 and none of 5, and 4 are too few" {
+  outlooks: List<(Size, Outlook)> = [(6, :days_to_spare), (5, :none_to_spare), (4, :too_few)]
+  (left, outlook) = each(outlooks)
   var game = Game(place.postbag_country(3), 12 + left)
   walk_to_street(edit game, 0)
   knock_for(edit game, 0)
@@ -148,12 +149,14 @@ test "a door and a parish leave a day to spare of 6, and none of 5" {
 
   expect nearest[0] == 7 and nearest[1] == 4 and game.days_left() == left
   for _ in 0..4 {
-    expect game.has_days_to_spare() == (left == 6)
+    expect game.outlook() == outlook
     game.zoom_out()
   }
 }
 
 test "the best case starts at 7 days in a plain game, and 11 in a postbag" (seed: Int) {
   (country, days) = each((place.country(seed), 7), (place.postbag_country(seed), 11))
-  expect Game(country, days + 1).has_days_to_spare() and not Game(country, days).has_days_to_spare()
+  expect Game(country, days + 1).outlook() is :days_to_spare
+  expect Game(country, days).outlook() is :none_to_spare
+  expect Game(country, days - 1).outlook() is :too_few
 }

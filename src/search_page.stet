@@ -89,10 +89,12 @@ fn postbag(app: App) -> List<Run> {
 
 fn draw_days(edit frame: Frame, app: App) {
   left = app.game.days_left()
-  color = if app.game.has_days_to_spare() { paper } else { alarm }
-  count = "{left.with_noun("day", "days")} left"
+  outlook = app.game.outlook()
+  color = if outlook is :days_to_spare { paper } else { alarm }
+  warning = if outlook is :too_few { ", too few" } else { "" }
+  count = "{left.with_noun("day", "days")} left{warning}"
   gauge = "●".repeat(left) + "○".repeat(app.game.visited.size)
-  has_room = gauge.char_count() <= frame.columns - 66
+  has_room = gauge.char_count() + warning.size <= frame.columns - 66
   put_right(
     edit frame,
     frame.columns - 1,

@@ -124,9 +124,9 @@ test "a closed count's report has the address, how far the player got, and the c
 
 test "the count closes when the chosen days are spent" {
   var player = Player(2000, (80, 20), days: 8)
-  expect player.sees("\r{back}j".repeat(7)).line(0).ends_with(" 1 day left")
+  expect player.sees("\r{back}j".repeat(7)).line(0).ends_with(" 1 day left, too few")
   screen = player.takes_rows([1])
-  expect screen.line(0).ends_with(" 1 day left") and screen.line(1).ends_with(" › Jorania")
+  expect screen.line(0).ends_with(" 1 day left, too few") and screen.line(1).ends_with(" › Jorania")
   report = player.takes_rows([1]).story().prose
   expect report.starts_with("THE COUNT HAS CLOSED ")
   expect report.contains("You got as far as the right county, Uppercombe.")
