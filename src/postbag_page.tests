@@ -28,8 +28,9 @@ test "the briefing has all three forms, the county and the days, and keeps the f
 
 test "the briefing gives the chosen days or says that they're too few, and still fits" {
   cases: List<(u32, ChosenDays, Text)> = [
-    (82, 7, "You have 20 days in all, as 7 are too few."),
-    (82, 19, "You have 20 days in all, as 19 are too few."),
+    (2024, 12, "You have 16 days, as 12 are too few for the clerk."),
+    (82, 7, "You have 20 days, as 7 are too few for the clerk."),
+    (82, 19, "You have 20 days, as 19 are too few for the clerk."),
     (82, 20, "You have 20 days in all."),
     (2027, 99, "You have 99 days in all."),
   ]

@@ -24,15 +24,16 @@ test "the briefing gives the days allowed and the households, and keeps the form
 }
 
 // Country 51 has one of the longest names, and the clerk needs 13 days there.
-test "the briefing says so if the chosen days are too few, and still fits" {
-  cases: List<(ChosenDays, Text)> = [
-    (12, "You have 13 days in all, as 12 are too few."),
-    (13, "You have 13 days in all."),
-    (99, "You have 99 days in all."),
+test "the briefing says so if the chosen days are too few for the clerk, and still fits" {
+  cases: List<(u32, ChosenDays, Text)> = [
+    (2027, 7, "You have 11 days, as 7 are too few for the clerk."),
+    (51, 12, "You have 13 days, as 12 are too few for the clerk."),
+    (51, 13, "You have 13 days in all."),
+    (51, 99, "You have 99 days in all."),
   ]
 
-  (days, sentence) = each(cases)
-  var player = Player(51, (80, 20), days: days)
+  (number, days, sentence) = each(cases)
+  var player = Player(number, (80, 20), days: days)
   prose = player.sees("?").story().prose
   expect prose.contains(sentence) and prose.ends_with("the almanac will help you guess.")
 }
