@@ -1,5 +1,9 @@
+import ./app { Mode }
+import ./clerk
 import ./deadline { ChosenDays }
+import ./desk { Desk }
 import ./household { Animal, Query, usual_form }
+import ./place { Place }
 import ./player { Player, back }
 
 // The clerk needs 7, 11 and 16 days in these, so they allow 11, 12 and 17.
@@ -36,6 +40,28 @@ test "the briefing says so if the chosen days are too few for the clerk, and sti
   var player = Player(number, (80, 20), days: days)
   prose = player.sees("?").story().prose
   expect prose.contains(sentence) and prose.ends_with("the almanac will help you guess.")
+}
+
+// Whether the clerk delivers every form, if the count closes after these days.
+fn clerk_wins_in(country: Place, days: Size) -> Bool {
+  var desk = Desk(game.Game(country, days))
+  clerk.search(edit desk)
+  desk.into_game().is_won()
+}
+
+test "what a briefing says of the days is true, and all of it shows in the smallest window" {
+  set_time_limit(120s)
+  (mode, days) = each((Mode.plain, 7), (Mode.plain, 10), (Mode.postbag, 7), (Mode.postbag, 17))
+  var player = Player(u32(each(45..60)), (80, 20), mode, days)
+  prose = player.sees("?").story().prose
+  country = player.app.game.country()
+  expect prose.contains("You have {player.app.game.days_allowed} days")
+
+  // Days that are just "too few" would have to be too few for anyone.
+  forms = List.filled_by(country.forms.size, form => Size(form))
+  if prose.contains(" too few.") { expect not game.go_straight(country, days, forms).is_won() }
+  expect prose.contains(" {days} are too few for the clerk.") == not clerk_wins_in(country, days)
+  expect prose.ends_with(if mode is :plain { " help you guess." } else { " has all three facts." })
 }
 
 // The form as it reads once it's filled in. This finds the address by itself, from the country.
