@@ -1,7 +1,7 @@
 # Notes
 
 ## Open questions about the spec
-- What should `--days N` do when N is fewer than the clerk needs? The ticket says to give N days, but that would break rule 6, and in a postbag often rule 5 and SPEC.md's "the days allowed are enough": nobody could win `--postbag --days 7`. Taken as: those rules stand, so that game has just the clerk's days, and its briefing says so. `--days 7 2027` gives 11. It isn't refused, since a random number or `n` may lead to such a country.
+None.
 
 ## Rules that must always hold
 1. The counts in smaller places add up exactly to the place that contains them, for every fact, right down to front doors.
@@ -20,7 +20,7 @@
 - A postbag's three households live in one county, on three different streets.
 - In a postbag's country, the facts on all three forms are rare, even farmers or cottages, and nobody with one form's trade lives in another form's home.
 - Without `--days`, a plain game has 11 days and a postbag 24, or one more than the clerk needs if that's longer.
-- With `--days N`, from 7 to 99, a game has N days, or just what the clerk needs if that's longer. It changes nothing but the deadline.
+- With `--days N`, from 7 to 99, a game has N days, or just what the clerk needs if that's longer, and its briefing then says that N are too few for the clerk. It changes nothing but the deadline.
 - A lead for a form is an untried place or door that I've seen with all three of its facts. The clerk takes the forms in order, each from where the last was delivered. Of the parts that are leads or have one left in them, the clerk always tries the one that would have the most matches if its traits were mixed at random, and goes back when there's none. For a province or a county, the clerk multiplies the matches of all the forms.
 - The count closes as soon as the last day is spent, unless that delivered the last form. A game that can't be won any more goes on until then, even once its days are too few, so that I can deliver what I can.
 - The best case is the smallest total over every way to choose one lead for each undelivered form, whichever counties the leads are in. Forms that choose the same lead share the zooms from it down to a ward. Each form then counts a day for its own street and a day for its door, or just the door if that's its lead. The way back to a lead is free.

@@ -14,7 +14,7 @@ pub fn briefing(app: App, columns: Size, rows: Size) -> Frame {
   country = app.game.country()
   households = country.total(everyone).with_commas()
   var sheet = story("ONE HOUSEHOLD IN MILLIONS", paper, [
-    "This form has lost its address. Exactly one of {country.name}'s {households} households matches it. Deliver it before the count closes. {days_in_all(app)}",
+    "This form lost its address. Exactly one of {country.name}'s {households} households matches it. Deliver it before the count closes. {days_in_all(app)}",
     "Zooming into a place takes a day, and divides its totals among smaller places. It's six zooms to a street, and a day to knock on a door. Going back is free. A place that you've paid for shows ✓, or ✗ once nothing untried in it has all three facts.",
     "A 0 for any of the three facts rules a place out. Of the rest, try the one that's strong in all of them and in the household's animal, which the almanac will help you guess.",
   ])
@@ -31,7 +31,7 @@ pub fn briefing(app: App, columns: Size, rows: Size) -> Frame {
 pub fn days_in_all(app: App) -> Text {
   allowed = app.game.days_allowed
   if app.chosen_days is some(chosen) and chosen < allowed {
-    "You have {allowed} days in all, as {chosen} are too few."
+    "You have {allowed} days, as {chosen} are too few for the clerk."
   } else {
     "You have {allowed} days in all."
   }

@@ -59,7 +59,7 @@ test "what a briefing says of the days is true, and all of it shows in the small
 
   // Days that are just "too few" would have to be too few for anyone.
   forms = List.filled_by(country.forms.size, form => Size(form))
-  if prose.contains(" too few.") { expect not game.go_straight(country, days, forms).is_won() }
+  expect not (prose.contains(" too few.") and game.go_straight(country, days, forms).is_won())
   expect prose.contains(" {days} are too few for the clerk.") == not clerk_wins_in(country, days)
   expect prose.ends_with(if mode is :plain { " help you guess." } else { " has all three facts." })
 }
