@@ -107,3 +107,26 @@ test "any other --days is refused in one line, before the screen is taken over" 
   expect main() == 2 and Stdout.out.is_empty() and Log.lines.size == 1
   expect Log.lines[0].contains("--days") and Log.lines[0].contains(reason)
 }
+
+test "--days is refused if it's given twice, whatever the values" {
+  run_as_written()
+  line = each(
+    "--days ten --days 9 2000",
+    "--days 30 --days 9",
+    "--days 9 --postbag --days=9",
+    "--days 9 --days ten",
+    "--days=6 2000 --days=100 --days 9",
+  )
+
+  Env.arguments = line.words().map(word => copy word)
+  Stdin.after(1s, "q")
+  expect main() == 2 and Stdout.out.is_empty() and Log.lines.size == 1
+  expect Log.lines[0].contains("--days was given twice")
+}
+
+test "--postbag may be given twice" {
+  run_as_written()
+  Env.arguments = ["--postbag", "--days", "30", "--postbag"]
+  Stdin.after(1s, "q")
+  expect main() == 0 and Stdout.out.contains("POSTBAG")
+}
