@@ -44,7 +44,7 @@ The days turn red when you have no more left than the best case: the fewest that
 With fewer left than that, the top line says so, as in `5 days left, too few`. You can't win any more, but the game goes on until the last day, so you can still deliver what you can.
 
 ## Choosing the days
-`--days N` gives you N days in place of the usual deadline, for any whole number from 7 to 99. It works with `--postbag` and with a number, in any order. It changes nothing else, and `n` starts the next number with the same `--days`.
+`--days N` gives you N days in place of the usual deadline, for any whole number from 7 to 99, and is refused if it's given twice. It works with `--postbag` and with a number, in any order. It changes nothing else, and `n` starts the next number with the same `--days`.
 
 You're never given fewer days than the office clerk needs, who reads the same totals as you, so every game can still be won. If you ask for fewer, that game has just the clerk's days, and its briefing says so: `--days 7 2027` gives you 11.
 

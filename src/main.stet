@@ -42,7 +42,10 @@ fn run_on_screen(edit app: App) -> ui.Ending {
 }
 
 fn main() -> u8 {
-  options = cli.read<Options>("one-household") catch e { return cli.report(e) }
+  options = cli.read<Options>("one-household", reject_repeats: true) catch e {
+    return cli.report(e)
+  }
+
   number = options.country else u32(Random.below(random_countries))
   var app = App(number, if options.postbag { :postbag } else { :plain }, options.days)
   ending = run_on_screen(edit app) catch e {
