@@ -59,6 +59,7 @@ These hold for every country and every postbag, whatever days you choose. The pr
 - Tab takes the next undelivered form, wrapping round, and so does delivering the one in hand. Nothing else changes the form in hand.
 - A ✗ never marks a place where the household of the form in hand lives. That it appears when it should is only tested.
 - Enter on the map costs one day for a new place or door, and none for one that's been visited. Every other key is free, and so are the almanac, the briefing and the tints. Nothing is paid for twice.
+- The days are never rated too few while you could still win, and never red while you could win with a day to spare. That the warnings appear when they should, and that the top line shows that rating, are only tested.
 - The report appears as soon as the last form is delivered or the last day is spent, and no sooner.
 - A simulated clerk searches the country before each game, with no deadline, and always delivers every form.
 - Without `--days`, you get 11 days (24 for a postbag), or one more than the clerk took if that's longer.
@@ -74,7 +75,8 @@ The clerk can't peek. All that it has is the desk in src/desk.stet, which gives 
 - The screen tells the truth. Tests read it back and compare it with the game: the ledger with its bars and marks, the map's labels and tints, the houses of a street, the status line and its color, the forms and the days, on and off the right trail and in windows from 80 by 20 to 200 by 60. They read the almanac, the briefing and the report too.
 - Only a total of 0 is gray, in full color, in 256 colors and in 16.
 - The parts of a place are of about the same size.
-- The days are red, or too few, just when the leads that have been shown say so, as a slow model finds by trying every choice of leads. Neither is ever a false alarm.
+- The days are red, or too few, just when the leads that have been shown say so, as a slow model finds by trying every choice of leads. So neither depends on where you stand, which form you hold or where a household lives.
+- Days that the briefing calls too few for the clerk really are, and the whole briefing fits the smallest window.
 - Weighing the totals pays. The clerk finishes within 11 days in at least four countries out of five, and within 24 in at least three postbags out of four. In either game, a player who only avoids zeros does so in fewer than one in three.
 - The almanac points to one animal for each form, and it's the household's.
 - Which row a key selects and which tint it chooses, that each place keeps its row and each form its tint, that keys are ignored in a window that's too small, and that each part has room on the map.

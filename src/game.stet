@@ -1,10 +1,10 @@
 // One search: where the player is, what they've paid to see, and how it ends.
 import ./census { tally }
 import ./household { Form, Query, are_distinct }
-import ./leads { Lead, best_case }
+import ./leads { Lead, apart_from_first, best_case, days_by, days_together, is_choice, with_first }
 import ./place { Place, level_below }
 
-part game_proofs
+part game_proofs, outlook_proofs
 
 // The position of a place in its parent, for each zoom from the whole country.
 pub type Address = List<Size>
@@ -123,9 +123,14 @@ pub fn Game.here(self) -> read Place { @trail[@address.size] }
 
 pub fn Game.days_left(self) -> Size { @days_allowed - @visited.size }
 
+fn Game.undelivered(self) -> List<Size> {
+  claim are_undelivered(self, result)
+
+  List.filled_by(@delivery_days.size, form => Size(form)).filter(form => not @is_delivered(form))
+}
+
 pub fn Game.outlook(self) -> Outlook {
-  forms = List.filled_by(@delivery_days.size, form => Size(form))
-  needed = best_case(@leads, forms.filter(form => not @is_delivered(form))) else return :too_few
+  needed = best_case(@leads, @undelivered()) else return :too_few
   if @days_left() > needed {
     :days_to_spare
   } else if @days_left() == needed {
