@@ -13,7 +13,6 @@ pub proof fn no_warning_is_a_false_alarm(now: Game, won: Game) {
 
   (route, forms) = (won.visited, now.undelivered())
   choice = range_list(0, now.delivery_days.size).map(form => true_lead(now, route, form))
-  prove is_winning(now, route)
   prove every form in forms {
     choice[form] == true_lead(now, route, form) and has_lead(now.leads, form, choice[form])
   } by {
@@ -92,7 +91,6 @@ proof fn has_step_at(game: Game, route: [Address], form: Size, depth: Int) {
   if route.first_where(paid => is_door_for(country, lost, paid)) is some(door) {
     level_at(country, door)
     paid_above(country, route, lost, door, depth)
-    prove is_on_way(game, form, door[..depth])
   }
 }
 
@@ -105,10 +103,7 @@ proof fn has_true_lead(game: Game, route: [Address], form: Size) {
   has_step_at(game, route, form, fewest_days)
   door = step_at(game, route, form, fewest_days)
   level_at(game.trail[0], door)
-  prove is_door_for(game.trail[0], game.trail[0].forms[form], door)
   has_true_lead_above(game, route, form, door)
-  prove is_true_lead(game, form, lead)
-  level_at(game.trail[0], lead[..lead.size - 1])
 }
 
 proof fn has_true_lead_above(game: Game, route: [Address], form: Size, step: Address) {
@@ -150,7 +145,6 @@ proof fn way_is_paid_to_lead(
     one_way_down(country, lost, step, lead[..step.size])
     visited_above(game, lead[..lead.size - 1], step.size)
   } else {
-    paid_above(country, route, lost, step, lead.size)
     one_way_down(country, lost, lead, step[..lead.size])
     if game.visited.has(step) { visited_above(game, step, lead.size) }
   }
@@ -168,14 +162,14 @@ proof fn shared_step(game: Game, route: [Address], a: Size, b: Size, step: Addre
 
   (country, forms) = (game.trail[0], game.trail[0].forms)
   has_true_lead(game, route, a)
-  has_true_lead(game, route, b)
+  has_true_lead(game, route, b)  // Both leads are on the way to this step.
   way_is_paid_to_lead(game, route, a, lead, step)
   way_is_paid_to_lead(game, route, b, other, step)
   if lead.size < other.size { visited_above(game, other[..other.size - 1], lead.size) }
   if other.size < lead.size { visited_above(game, lead[..lead.size - 1], other.size) }
   if step.size >= 6 {
     paid_above(country, route, forms[a], step, 6)
-    paid_above(country, route, forms[b], step, 6)
+    paid_above(country, route, forms[b], step, 6)  // So both would live on its street.
     no_street_is_shared(country, forms[a], forms[b], step[..6])
   }
 }
@@ -187,7 +181,6 @@ proof fn no_street_is_shared(country: Place, form: Form, other: Form, street: [S
   claim not lives_at(country, other, street)
 
   level_at(country, street)
-  level_at(country, street[..5])
 }
 
 proof fn counts_add<T: Exact>(xs: [T], f: fn(T) -> Bool, g: fn(T) -> Bool, both: fn(T) -> Bool) {
@@ -203,12 +196,6 @@ proof fn each_level_takes_a_day(game: Game, route: [Address], form: Size, depth:
   if depth < 8 {
     each_level_takes_a_day(game, route, form, depth + 1)
     has_step_at(game, route, form, depth)
-    counts_add(
-      route,
-      step => step.size == depth and is_on_way(game, form, step),
-      step => step.size >= depth + 1 and is_on_way(game, form, step),
-      step => step.size >= depth and is_on_way(game, form, step),
-    )
   }
 }
 
@@ -308,5 +295,4 @@ proof fn needed_days_are_new(game: Game, route: [Address], forms: [Size]) {
   claim game.visited.size + days_needed(game, route, forms) <= route.size
 
   pigeonhole(game.visited, paid => paid, route.filter(step => game.visited.has(step)))
-  counts_overlap(route, step => game.visited.has(step), step => is_needed(game, forms, step))
 }
