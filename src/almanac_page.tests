@@ -38,3 +38,22 @@ test "the almanac has the country's figures and bars, wherever it's opened" {
     }
   }
 }
+
+test "a plain game's almanac has no Tab, and Esc leads to the map even from the briefing" {
+  var player = Player(2027, (80, 20))
+  screen = player.sees("?a")
+  expect screen.text.contains("The animal on the form is smudged")
+  expect screen.keys() == "↑↓ animal  Enter tint the map by it  Esc back  q quit"
+
+  player.session.send_event(:key(:escape, :plain))
+  map = player.sees("")
+  expect map.ledger().sum.name == "Calandy" and map.line(0).ends_with(" 12 days left")
+}
+
+test "a postbag's almanac names the form in hand, and offers Tab" {
+  var player = Player(2024, (80, 20), :postbag)
+  screen = player.sees("?\ra{tab}")
+  expect screen.text.contains("The animal on form 2 is smudged")
+  expect screen.line(6) == "with farmers with two children with villas"
+  expect screen.keys() == "↑↓ animal  Enter tint the map by it  Tab next form  Esc back  q quit"
+}

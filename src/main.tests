@@ -63,6 +63,12 @@ test "a country's number has to be in range" {
   expect main() == 2
 }
 
+test "a second number is refused in one line, before the screen is taken over" {
+  run_as_written()
+  Env.arguments = ["2027", "2028"]
+  expect main() == 2 and Stdout.out.is_empty() and Log.lines.size == 1
+}
+
 test "--days sets the deadline of either game, with the arguments in any order" {
   run_as_written()
   line = each(
@@ -88,6 +94,13 @@ test "--days may be as few as 7" {
   Env.arguments = ["2073", "--days", "7"]
   Stdin.after(1s, "q")
   expect main() == 0 and Stdout.out.contains(" 7 days in all.")
+}
+
+test "--days may be joined to its value by =" {
+  run_as_written()
+  Env.arguments = ["--days=9", "2000"]
+  Stdin.after(1s, "q")
+  expect main() == 0 and Stdout.out.contains(" 9 days in all.")
 }
 
 test "any other --days is refused in one line, before the screen is taken over" {

@@ -1,6 +1,6 @@
 // Reads a screen as a player would, for the tests. It calls nothing of the game's.
 import colors { ColorSupport }
-import extra/tui { Frame, Run, Style }
+import extra/tui { Color, Frame, Run, Style }
 
 pub data Cell { char: Char, style: Style }
 
@@ -46,6 +46,15 @@ pub fn joined(words: [Word]) -> Text { words.map(word => copy word.text).join(" 
 
 // A row's words, with one space between them.
 pub fn Screen.line(self, row: Size) -> Text { joined(@words(row, 0, @cells[row].size)) }
+
+// The bottom row, with its spacing.
+pub fn Screen.keys(self) -> Str { @text.lines()[@cells.size - 1].trim() }
+
+// The color in which a word is first written.
+pub fn Screen.color_of(self, text: Str) -> Color {
+  words = List.filled_by(@cells.size, row => @words(row, 0, @cells[row].size)).flat_map(row => row)
+  words.first_where(word => word.text == text)?.style.color else panic("no {text} in\n{@text}")
+}
 
 pub fn Word.number(self) -> Int {
   @text.replace(",", "").to_int() else panic("{@text} isn't a number")

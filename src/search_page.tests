@@ -665,3 +665,15 @@ test "the dots give way to too few days, and the form never does" {
     .line(0)
     .ends_with(" ●●●●●●●●●●○○○○○○ 10 days left, too few")
 }
+
+test "the dots are left out unless they all fit" {
+  cases: List<(Player, Text)> = [
+    (Player(2027, (80, 20), days: 14), "{"●".repeat(14)} 14"),
+    (Player(2027, (80, 20), days: 15), "15"),
+    (Player(2024, (89, 20), :postbag), "24"),
+    (Player(2024, (90, 20), :postbag), "{"●".repeat(24)} 24"),
+  ]
+
+  var (player, days) = each(cases)
+  expect player.sees("").line(0).ends_with(" a houseboat {days} days left")
+}

@@ -166,3 +166,36 @@ test "more days leave the clerk's as they were, and go on to the next country" {
   next = player.sees("n").story()
   expect next.form[1] == "Country no. 2028" and next.prose.contains("You have 30 days in all.")
 }
+
+test "both briefings have the same keys" {
+  var player = each(Player(2027, (80, 20)), Player(2024, (80, 20), :postbag))
+  expect player.sees("?").keys() == "Enter go to the map  a almanac  q quit"
+}
+
+test "a win's title is as green as a delivered form's tick, and n is offered" {
+  var plain = Player(2027, (80, 20)), postbag = Player(2024, (80, 20), :postbag)
+  _ = postbag.delivers(0)
+  green = postbag.sees("").color_of("✓1")
+  expect green == :rgb(140, 224, 130)
+
+  one = plain.takes_rows([4, 5, 5, 5, 2, 2, 7])
+  expect one.color_of("DELIVERED") == green and one.keys() == "n next country  q quit"
+  expect one.story().form[7..]
+    == ["No. 7, Ginger Way", "Kilnwick, Inkworth", "Nettlestead, Rookholt", "Pelenland"]
+
+  for form in 1..3 { _ = postbag.delivers(form) }
+  three = postbag.sees("")
+  expect three.story().prose.starts_with("ALL THREE DELIVERED ")
+  expect three.color_of("DELIVERED") == green and three.keys() == "n next postbag  q quit"
+}
+
+test "a closed count's title is as red as the days' warning" {
+  var player = Player(2027, (80, 20))
+  _ = player.takes_rows([4, 5, 5, 5, 2, 2])
+  red = player.takes_rows([1, 2, 3, 4, 5]).color_of("left")
+  report = player.takes_rows([6])
+  expect report.color_of("CLOSED") == red and red == alarm.color()
+  expect report.story().prose.starts_with(
+    "THE COUNT HAS CLOSED The address turns up a week later, stuck to the lid of a honey jar. You got as far as the right street, Ginger Way."
+  )
+}

@@ -199,6 +199,22 @@ test "a window that's too small says so, and spends no days" {
   expect player.session.has_quit()
 }
 
+test "keys in a window that's too small leave the screen as it was" {
+  var player = Player(2027, (80, 20))
+  _ = player.takes_rows([4, 5])
+  screen = player.sees("jjf")
+  ledger = screen.ledger()
+  expect ledger.sum.name == "Rookholt" and screen.line(0).ends_with(" 10 days left")
+  expect ledger.entries.any(entry => entry.is_selected and entry.name == "Otterton")
+  expect ledger.tinted_heading == "cats"
+
+  player.session.resize((79, 20))
+  expect player.types("").trim() == "Please make the window at least 80 by 20, or press q to quit."
+  _ = player.types("\r{back}f")
+  player.session.resize((80, 20))
+  expect player.sees("") == screen
+}
+
 test "the briefing comes first, fits the smallest window, and can be read again for free" {
   var player = Player { app: App(each(1, u32.max_value())), session: ui.Session.new((80, 20)) }
   days = player.app.game.days_left()
