@@ -62,6 +62,21 @@ pub fn Player.delivers(edit self, form: Size) -> Text {
   @goes_right(form)
 }
 
+// The first part on the map that hasn't been tried, and has no lost household.
+pub fn Player.wrong_part(self) -> Size? {
+  game = @app.game
+  List.filled_by(game.parts.size, at => Size(at)).first_where(at => {
+    not game.has_visited(at) and every form in 0..game.forms().size { game.right_part(form) != at }
+  })
+}
+
+// Spends days on wrong parts, going back wherever there's none to try, until `left` remain.
+pub fn Player.wastes_days_until(edit self, left: Size) {
+  while @app.game.days_left() > left {
+    _ = @types(if @wrong_part() is some(part) { @keys_to(part) + "\r" } else { "{back}" })
+  }
+}
+
 // Goes down to a street, changing the facts and the tint on the way, and calls `look` with each
 // screen. It takes the right turn `right_turns` times and then any turn. It makes two detours and
 // knocks on two wrong doors, which leaves a day.

@@ -1,10 +1,6 @@
 import ./deadline { ChosenDays }
-import ./household { Animal, Form, Query }
 import ./player { Player, back }
-
-fn heading_of(app: App) -> Text {
-  "CENSUS OF {app.game.country().name.upper_ascii()} Postbag no. {app.country_number}"
-}
+import ./true_card { true_postbag_card, true_postbag_heading }
 
 // Postbag 82 has a country with one of the longest names, and 221 gives more days than usual.
 test "the briefing has all three forms, the county and the days, and keeps the forms' secrets" {
@@ -13,7 +9,7 @@ test "the briefing has all three forms, the county and the days, and keeps the f
   var player = Player(number, each((80, 20), (131, 41)), :postbag)
   country = copy player.app.game.country()
   story = player.sees("?").story()
-  expect story.form.size == 4 and story.form[0] == heading_of(player.app)
+  expect story.form.size == 4 and story.form[0] == true_postbag_heading(player.app)
   for at, form in country.forms {
     facts = "{form.trade.phrase}, {form.children.phrase}, {form.home.phrase}"
     expect story.form[1 + at] == "Form {at + 1} {facts} and ░▒▒░▒░░"
@@ -42,39 +38,6 @@ test "the briefing gives the chosen days or says that they're too few, and still
   expect story.prose.contains(sentence) and story.prose.ends_with(" has all three facts.")
 }
 
-// The card as it reads once it's filled in. This finds the addresses by itself, from the country.
-fn card_of(app: App, days: [Int?]) -> List<Text> {
-  var lines: List<Text> = [heading_of(app)]
-  for at, form in app.game.forms() {
-    var place = copy app.game.country(), names = List<Text>()
-    while place.level is not :door {
-      place = place.parts().filter(part => part.total(form.query()) == 1)[0]
-      names.insert(0, place.name)
-    }
-
-    animal = Animal.all.filter(animal => place.total(Query { animal }) == 1)[0]
-    facts = "{form.trade.phrase}, {form.children.phrase}, {form.home.phrase}"
-    fate = if days[at] is some(day) { "Delivered on day {day}" } else { "Not delivered" }
-    lines.push("Form {at + 1} {facts} and {animal.phrase}")
-    lines.push("{names[0]}, {names[1]}, {names[2]}, {names[3]},")
-    lines.push("{names[4]}, {names[5]}, {names[6]} {fate}")
-  }
-
-  lines
-}
-
-// Spends days on this street's wrong doors, and then on its neighbors, until `left` remain.
-fn waste_until(edit player: Player, left: Size) {
-  while player.app.game.days_left() > left {
-    game = copy player.app.game
-    wrong = List.filled_by(game.parts.size, at => Size(at)).first_where(at => {
-      not game.has_visited(at) and every form in 0..3 { game.right_part(form) != at }
-    })
-
-    _ = player.types(if wrong is some(part) { player.keys_to(part) + "\r" } else { "{back}" })
-  }
-}
-
 fn expect_next_postbag(edit player: Player, number: u32) {
   story = player.sees("n").story()
   expect story.prose.starts_with("A POSTBAG OF THREE FORMS ")
@@ -90,12 +53,12 @@ test "the third delivery wins, even on the last day" {
   wasted = each(0, 7)
   var player = Player(number, (80, 20), :postbag)
   _ = player.delivers(1)
-  waste_until(edit player, 17 - wasted)
+  player.wastes_days_until(17 - wasted)
   _ = player.delivers(2)
   _ = player.delivers(0)
 
   story = player.sees("").story()
-  expect story.form == card_of(player.app, [17 + wasted, 7, 12 + wasted])
+  expect story.form == true_postbag_card(player.app, [17 + wasted, 7, 12 + wasted])
   expect story.prose
     == "ALL THREE DELIVERED You took {17 + wasted} of your 24 days. The office clerk, reading the same totals, needs {player.app.clerks_days} days."
   expect_next_postbag(edit player, next)
@@ -105,11 +68,11 @@ test "if the last day delivers only the second, the count has closed" {
   (number, next) = each(numbers)
   var player = Player(number, (80, 20), :postbag)
   _ = player.delivers(2)
-  waste_until(edit player, 5)
+  player.wastes_days_until(5)
   _ = player.delivers(0)
 
   story = player.sees("").story()
-  expect story.form == card_of(player.app, [24, none, 7])
+  expect story.form == true_postbag_card(player.app, [24, none, 7])
   expect story.prose
     == "THE COUNT HAS CLOSED You took 24 of your 24 days. The office clerk, reading the same totals, needs {player.app.clerks_days} days."
   expect_next_postbag(edit player, next)
@@ -117,8 +80,8 @@ test "if the last day delivers only the second, the count has closed" {
 
 test "the report has every address though nothing was delivered" (number: u32) {
   var player = Player(number, (80, 20), :postbag)
-  waste_until(edit player, 0)
-  expect player.sees("").story().form == card_of(player.app, [none, none, none])
+  player.wastes_days_until(0)
+  expect player.sees("").story().form == true_postbag_card(player.app, [none, none, none])
 }
 
 test "a postbag can be delivered in fewer chosen days than seven for each form" {
@@ -131,7 +94,7 @@ test "a postbag can be delivered in fewer chosen days than seven for each form" 
   expect player.sees(back.repeat(2)).line(1).contains(" › Saltholt Tab ")
 
   story = player.takes_rows([1, 4, 22]).story()
-  expect story.form == card_of(player.app, [7, 12, 15])
+  expect story.form == true_postbag_card(player.app, [7, 12, 15])
   expect story.prose
     == "ALL THREE DELIVERED You took 15 of your 18 days. The office clerk, reading the same totals, needs 16 days."
 }

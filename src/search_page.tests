@@ -125,9 +125,9 @@ fn expect_true_page(app: App, screen: Screen) {
   }
 }
 
-fn form_of(app: App) -> Form { app.game.trail[0].forms[app.in_hand] }
+fn form_in_hand(app: App) -> Form { app.game.trail[0].forms[app.in_hand] }
 
-fn facts_of(app: App) -> List<Fact> { form_of(app).facts()[..] + [app.spare_fact()] }
+fn facts_of(app: App) -> List<Fact> { form_in_hand(app).facts()[..] + [app.spare_fact()] }
 
 fn totals_of(place: Place, facts: [Fact]) -> List<Int> {
   facts.map(fact => Int(place.total(fact.query())))
@@ -161,11 +161,11 @@ fn days_by_leads(app: App) -> Int {
 fn true_mark(app: App, part: Size) -> Str {
   if not was_visited(app, part) { return "" }
   place = app.game.parts[part]
-  leads = leads_in(app, form_of(app), place, app.game.address + [part])
+  leads = leads_in(app, form_in_hand(app), place, app.game.address + [part])
   if place.level is :door or not leads.is_empty() { return "✓" }
 
   // Whatever the rule, a cross mustn't put the player off the right trail.
-  expect place.total(form_of(app).query()) == 0
+  expect place.total(form_in_hand(app).query()) == 0
   "✗"
 }
 
@@ -177,7 +177,7 @@ fn expect_true_header(app: App, screen: Screen) {
   has_gauge = app.game.days_allowed + warning.size <= screen.cells[0].size - 66
   gauge = if has_gauge { "{"●".repeat(left)}{"○".repeat(spent)} " } else { "" }
   days = if left == 1 { "1 day" } else { "{left} days" }
-  Form { trade, children, home } = form_of(app)
+  Form { trade, children, home } = form_in_hand(app)
   form = "{trade.phrase}, {children.phrase} and {home.phrase}"
   expect screen.line(0) == "Find {form} {gauge}{days} left{warning}"
   expect days_are_red(screen) == (left <= best)
@@ -380,7 +380,7 @@ test "a place is crossed out once no lead is left in it, at any depth" {
 test "the way to the lost household keeps its ticks, and so does a wrong door" {
   var player = Player(each(1, 2027))
   for _ in 0..6 { _ = player.goes_right() }
-  wrong = if player.app.game.right_part(0) == 0 { 1 } else { 0 }
+  wrong = player.wrong_part() else panic("the street has other doors")
   var screen = player.sees(player.keys_to(wrong) + "\r")
   for _ in 0..7 {
     expect screen.ledger().entries.any(entry => entry.is_selected and entry.mark == "✓")
@@ -413,7 +413,7 @@ fn says_too_few(screen: Screen) -> Bool { screen.line(0).ends_with(" left, too f
 
 test "going back doesn't turn the days red, since the way down again is free" {
   var player = Player(2027)
-  for row in [4, 5, 5, 5, 2, 2] { _ = player.types(player.keys_to(row - 1) + "\r") }
+  _ = player.takes_rows([4, 5, 5, 5, 2, 2])
   screen = player.sees(back.repeat(5))
   expect screen.text.contains(" 6 days left") and not days_are_red(screen)
 }
@@ -647,7 +647,7 @@ test "too few days fit beside every form in the smallest window" {
 
   _ = look_into(edit player, [7])
   screen = player.sees(tab.repeat(each(0..3)))
-  Form { trade, children, home } = form_of(player.app)
+  Form { trade, children, home } = form_in_hand(player.app)
   expect screen.line(0)
     == "Find {trade.phrase}, {children.phrase} and {home.phrase} 10 days left, too few"
   expect days_are_red(screen)

@@ -2,9 +2,9 @@ import ./app { Mode }
 import ./clerk
 import ./deadline { ChosenDays }
 import ./desk { Desk }
-import ./household { Animal, Query, usual_form }
 import ./place { Place }
 import ./player { Player, back }
+import ./true_card { true_plain_card }
 
 // The clerk needs 7, 11 and 16 days in these, so they allow 11, 12 and 17.
 const countries: List<(u32, Size, Size)> = [(3, 7, 11), (2027, 11, 12), (2325, 16, 17)]
@@ -19,7 +19,7 @@ test "the briefing gives the days allowed and the households, and keeps the form
   expect story.prose.contains("You have {allowed} days in all.")
   expect story.prose.contains("shows ✓, or ✗ once nothing untried in it has all three facts.")
   expect story.prose.ends_with("the almanac will help you guess.")
-  expect story.form[..5] == form_of(player.app)[..5]
+  expect story.form[..5] == true_plain_card(player.app)[..5]
   expect story.form[5..].join("").chars.all(char => "AnimalAddress ░▒".contains("{char}"))
 
   // It gives the same days when it's read again later.
@@ -64,40 +64,6 @@ test "what a briefing says of the days is true, and all of it shows in the small
   expect prose.ends_with(if mode is :plain { " help you guess." } else { " has all three facts." })
 }
 
-// The form as it reads once it's filled in. This finds the address by itself, from the country.
-fn form_of(app: App) -> List<Text> {
-  var place = copy app.game.country(), names = List<Text>()
-  heading = "CENSUS OF {place.name.upper_ascii()}"
-  while place.level is not :door {
-    place = place.parts().filter(part => part.total(usual_form.query()) == 1)[0]
-    names.insert(0, place.name)
-  }
-
-  animal = Animal.all.filter(animal => place.total(Query { animal }) == 1)[0]
-  [
-    heading,
-    "Country no. {app.country_number}",
-    "Trade a beekeeper",
-    "Family three children",
-    "Home a houseboat",
-    "Animal {animal.phrase}",
-    "Address",
-    "{names[0]}, {names[1]}",
-    "{names[2]}, {names[3]}",
-    "{names[4]}, {names[5]}",
-    names[6],
-  ]
-}
-
-// A part on the map that hasn't been tried, and doesn't have the lost household.
-fn wrong_part(game: game.Game) -> Size? {
-  for at in 0..game.parts.size {
-    if at != game.right_part(0) and not game.has_visited(at) { return at }
-  }
-
-  none
-}
-
 test "a delivery's report has the address, the animal, and the player's days and the clerk's" {
   (number, clerks, allowed) = each(countries)
   wasted = each(0, 2, allowed - 7)
@@ -105,7 +71,7 @@ test "a delivery's report has the address, the animal, and the player's days and
   for step in 0..7 {
     // The wasted days are spread over the seven levels.
     for _ in 0..(wasted + step) / 7 {
-      part = wrong_part(player.app.game) else panic("there are six")
+      part = player.wrong_part() else panic("there are six")
       _ = player.types(player.keys_to(part) + if step == 6 { "\r" } else { "\r{back}" })
     }
 
@@ -113,7 +79,7 @@ test "a delivery's report has the address, the animal, and the player's days and
   }
 
   story = player.sees("").story()
-  expect story.form == form_of(player.app)
+  expect story.form == true_plain_card(player.app)
   expect story.prose.starts_with("DELIVERED ")
   expect story.prose.contains("followed by {story.form[5].trim_prefix("Animal ")}.")
   expect story.prose.ends_with(
@@ -129,10 +95,7 @@ test "a closed count's report has the address, how far the player got, and the c
   reached = copy player.app.game.here()
 
   // The days run out somewhere else, so the report has to look back for the furthest place.
-  while player.app.page is :search {
-    wrong = wrong_part(player.app.game)
-    _ = player.types(if wrong is some(part) { player.keys_to(part) + "\r" } else { back })
-  }
+  player.wastes_days_until(0)
 
   story = player.sees("").story()
   kinds = ["province", "county", "district", "parish", "ward", "street"]
@@ -142,7 +105,7 @@ test "a closed count's report has the address, how far the player got, and the c
     "You got as far as the right {kinds[depth - 1]}, {reached.name}."
   }
 
-  expect story.form == form_of(player.app)
+  expect story.form == true_plain_card(player.app)
   expect story.prose.starts_with("THE COUNT HAS CLOSED ")
   expect story.prose.ends_with(
     "{how_far} The office clerk, reading the same totals, needs {clerks} days."

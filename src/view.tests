@@ -3,15 +3,6 @@ import ./household { Fact, Form, all_facts, usual_form }
 import ./player { Player, back, down, right, tab, up }
 import ./street
 
-// The four totals on the ledger's row for this place.
-fn totals_on(screen: Str, name: Str) -> List<Int> {
-  line = screen.lines()[2..].last_where(line => {
-    line.contains(" {name} ") and line.trim().bytes.last() is some(last) and last.is_digit()
-  }) else panic("there's no row for {name}")
-
-  line.words().list().last_items(4).map(word => word.replace(",", "").to_int() else panic("{line}"))
-}
-
 test "the first screen has the form, the days and the provinces" {
   var player = Player()
   screen = player.types("")
@@ -21,17 +12,19 @@ test "the first screen has the form, the days and the provinces" {
 
 test "the numbers on the screen are each part's totals, and add up to the bottom row" {
   var player = Player(each(1, 2, 3))
-  var screen = player.types("f".repeat(each(0, 4, 6)))
+  _ = player.types("f".repeat(each(0, 4, 6)))
   for _ in 0..6 {
+    ledger = player.sees("").ledger()
     var sums: List<Int> = [0, 0, 0, 0]
-    for part in player.app.game.parts {
-      totals = totals_on(screen, part.name)
-      expect totals == player.app.columns().map(fact => Int(part.total(fact.query())))
-      for column, total in totals { sums[column] += total }
+    for at, part in player.app.game.parts {
+      entry = ledger.entries[at]
+      expect entry.name == part.name
+      expect entry.totals == player.app.columns().map(fact => Int(part.total(fact.query())))
+      for column, total in entry.totals { sums[column] += total }
     }
 
-    expect sums == totals_on(screen, player.app.game.here().name)
-    screen = player.goes_right()
+    expect ledger.sum.name == player.app.game.here().name and ledger.sum.totals == sums
+    _ = player.goes_right()
   }
 }
 
@@ -138,7 +131,7 @@ test "the almanac can tint the map by any animal" {
 test "a wrong door says who lives there" {
   var player = Player()
   for _ in 0..6 { _ = player.goes_right() }
-  wrong = if player.app.game.right_part(0) == 0 { 1 } else { 0 }
+  wrong = player.wrong_part() else panic("the street has other doors")
   screen = player.types(down.repeat(wrong) + "\r")
   expect screen.contains("No. {wrong + 1} has a ") and screen.contains("4 days left")
 }
@@ -155,13 +148,12 @@ test "a paid route is retraced by Enter alone, for free" {
   var player = Player(2027)
   first = player.sees("")
   expect player.sees(tab) == first
-  for row in [4, 5, 5] { _ = player.types(player.keys_to(row - 1) + "\r") }
+  _ = player.takes_rows([4, 5, 5])
   screen = player.sees(back.repeat(3) + "\r\r\r")
   expect screen.line(1).ends_with(" › Pelenland › Rookholt › Nettlestead")
   expect screen.line(0).ends_with(" 9 days left")
 
-  for row in [5, 2, 2, 7] { _ = player.types(player.keys_to(row - 1) + "\r") }
-  report = player.sees("").story().prose
+  report = player.takes_rows([5, 2, 2, 7]).story().prose
   expect report.contains("You took 7 of your 12 days.") and report.contains("needs 11 days.")
 }
 
