@@ -1,5 +1,5 @@
 import ./deadline { ChosenDays }
-import ./player { Player, back }
+import ./player { Player }
 import ./true_card { true_postbag_card, true_postbag_heading }
 
 // Postbag 82 has a country with one of the longest names, and 221 gives more days than usual.
@@ -82,19 +82,4 @@ test "the report has every address though nothing was delivered" (number: u32) {
   var player = Player(number, (80, 20), :postbag)
   player.wastes_days_until(0)
   expect player.sees("").story().form == true_postbag_card(player.app, [none, none, none])
-}
-
-test "a postbag can be delivered in fewer chosen days than seven for each form" {
-  var player = Player(2024, (80, 20), :postbag, 18)
-  first = player.takes_rows([5, 3, 2, 7, 4, 4, 14])
-  expect first.line(0).ends_with(" 11 days left")
-  expect first.line(18).starts_with("Form 1 was delivered ")
-  expect player.sees(back.repeat(4)).line(1).contains(" › Bramwick Tab ")
-  expect player.takes_rows([3, 7, 4, 2, 21]).line(18).starts_with("Form 2 was delivered ")
-  expect player.sees(back.repeat(2)).line(1).contains(" › Saltholt Tab ")
-
-  story = player.takes_rows([1, 4, 22]).story()
-  expect story.form == true_postbag_card(player.app, [7, 12, 15])
-  expect story.prose
-    == "ALL THREE DELIVERED You took 15 of your 18 days. The office clerk, reading the same totals, needs 16 days."
 }

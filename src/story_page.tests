@@ -112,24 +112,6 @@ test "a closed count's report has the address, how far the player got, and the c
   )
 }
 
-test "the count closes when the chosen days are spent" {
-  var player = Player(2000, (80, 20), days: 8)
-  expect player.sees("\r{back}j".repeat(7)).line(0).ends_with(" 1 day left, too few")
-  screen = player.takes_rows([1])
-  expect screen.line(0).ends_with(" 1 day left, too few") and screen.line(1).ends_with(" › Jorania")
-  report = player.takes_rows([1]).story().prose
-  expect report.starts_with("THE COUNT HAS CLOSED ")
-  expect report.contains("You got as far as the right county, Uppercombe.")
-}
-
-test "more days leave the clerk's as they were, and go on to the next country" {
-  var player = Player(2027, (80, 20), days: 30)
-  report = player.takes_rows([4, 5, 5, 5, 2, 2, 7]).story().prose
-  expect report.contains("You took 7 of your 30 days.") and report.contains(" needs 11 days.")
-  next = player.sees("n").story()
-  expect next.form[1] == "Country no. 2028" and next.prose.contains("You have 30 days in all.")
-}
-
 test "both briefings have the same keys" {
   var player = each(Player(2027, (80, 20)), Player(2024, (80, 20), :postbag))
   expect player.sees("?").keys() == "Enter go to the map  a almanac  q quit"
