@@ -1,7 +1,9 @@
 import colors { ColorSupport }
+import random
 import extra/tui
 import ./player { Player }
 import ./screen { as_shown }
+import ./true_page { expect_true_labels, expect_true_page, is_on }
 
 // The background of the cell at the middle of each part, away from the selected part's label.
 fn shades_on(app: App) -> List<tui.Color> {
@@ -65,4 +67,45 @@ test "each part is labeled with its total, on the smallest map and a large one" 
   (columns, rows) = each((33, 15), (34, 15), (90, 40))
   text = draw(app, columns, rows).text()
   expect app.tinted_totals().all(total => text.contains(total.with_commas()))
+}
+
+// These maps had parts in pieces, which left a label adrift, or no room for the parts below.
+test "a place that's in pieces has a true map" {
+  routes: List<(u32, List<Size>)> = [
+    (23, [2, 2, 1, 1, 0]),
+    (62, [2, 6, 3, 5, 0]),
+    (1942, [2, 0, 3, 0, 0]),
+  ]
+  (country, route) = each(routes)
+  var player = Player(country, each((80, 20), (103, 24)))
+  for part in route {
+    screen = player.sees(player.keys_to(part) + "\r")
+    expect_true_page(player.app, screen)
+  }
+}
+
+// Labels have the least room here.
+test "every label is true in the smallest window" {
+  set_time_limit(120s)
+  var player = Player(u32(each(0..20)), (80, 20)), rng = random.new(player.app.country_number)
+  for _ in 0..5 {
+    screen = player.sees(player.keys_to(rng.below(7)) + "\r")
+    expect_true_labels(player.app, screen, screen.picture())
+  }
+}
+
+test "an initial isn't written on a neighbor's shape" {
+  var player = Player(107, (80, 20))
+  picture = player.sees(player.keys_to(3) + "\r").picture()
+  for at, part in player.app.game.parts {
+    initial = picture.words.first_where(word => word.text == part.name[..1]) else panic("it's lost")
+    expect is_on(player.app, picture, initial, at)
+  }
+}
+
+// Here the space in "Velvet End" is above a corner of Candle Yard.
+test "a name that overhangs another part keeps its own shade" {
+  var player = Player(65535, (105, 24))
+  screen = player.sees("\r".repeat(5))
+  expect_true_page(player.app, screen)
 }

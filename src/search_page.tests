@@ -1,9 +1,13 @@
+// The whole page, and its status line. The map, the ledger and the days have tests of their own.
 import random
 import ./player { Player, back, tab }
-import ./true_page { expect_true_labels, expect_true_page, is_on, status_is_in }
+import ./true_page { expect_true_page, status_is_in }
 
 // The smallest, the usual, the first with bars, one between the ledger's limits, and a large one.
 const windows: List<(Int, Int)> = [(80, 20), (80, 24), (81, 22), (125, 31), (200, 60)]
+
+// Enter is here several times so that games get deep.
+const some_keys = ["\r", "\r", "\r", "\r", "j", "k", "h", "l", "\x7f", "f", "F", "2", "aj\r"]
 
 test "the page is true on and off the trail, down to the doors, in any window" {
   set_time_limit(120s)
@@ -13,9 +17,6 @@ test "the page is true on and off the trail, down to the doors, in any window" {
   player.tours(right_turns, (app, screen) => expect_true_page(app, screen))
   expect player.app.game.visited.size >= 9 and player.app.game.here().level is :street
 }
-
-// Enter is here several times so that games get deep.
-const some_keys = ["\r", "\r", "\r", "\r", "j", "k", "h", "l", "\x7f", "f", "F", "2", "aj\r"]
 
 test "the page is true after any keys" (country: u32, choices: [u8], size: (u8, u8)) {
   set_time_limit(120s)
@@ -40,78 +41,6 @@ test "a postbag's page is true with any form in hand, all the way to the end" {
     move = if part is some(row) { player.keys_to(row) + "\r" } else { "{back}" }
     screen = player.sees(move + tab.repeat(rng.below(3)) + "f".repeat(rng.below(3)))
     if player.app.page is :search { expect_true_page(player.app, screen) }
-  }
-}
-
-// These maps had parts in pieces, which left a label adrift, or no room for the parts below.
-test "a place that's in pieces has a true map" {
-  routes: List<(u32, List<Size>)> = [
-    (23, [2, 2, 1, 1, 0]),
-    (62, [2, 6, 3, 5, 0]),
-    (1942, [2, 0, 3, 0, 0]),
-  ]
-  (country, route) = each(routes)
-  var player = Player(country, each((80, 20), (103, 24)))
-  for part in route {
-    screen = player.sees(player.keys_to(part) + "\r")
-    expect_true_page(player.app, screen)
-  }
-}
-
-// Labels have the least room here.
-test "every label is true in the smallest window" {
-  set_time_limit(120s)
-  var player = Player(u32(each(0..20)), (80, 20)), rng = random.new(player.app.country_number)
-  for _ in 0..5 {
-    screen = player.sees(player.keys_to(rng.below(7)) + "\r")
-    expect_true_labels(player.app, screen, screen.picture())
-  }
-}
-
-test "an initial isn't written on a neighbor's shape" {
-  var player = Player(107, (80, 20))
-  picture = player.sees(player.keys_to(3) + "\r").picture()
-  for at, part in player.app.game.parts {
-    initial = picture.words.first_where(word => word.text == part.name[..1]) else panic("it's lost")
-    expect is_on(player.app, picture, initial, at)
-  }
-}
-
-// Here the space in "Velvet End" is above a corner of Candle Yard.
-test "a name that overhangs another part keeps its own shade" {
-  var player = Player(65535, (105, 24))
-  screen = player.sees("\r".repeat(5))
-  expect_true_page(player.app, screen)
-}
-
-// Country 51's name has ten letters, and once ran into its total of beekeepers.
-test "the longest name and the widest totals fit the smallest ledger" {
-  var player = Player(51, (80, 20))
-  screen = player.sees("f".repeat(each(0, 6)))
-  expect_true_page(player.app, screen)
-}
-
-test "a place is crossed out once no lead is left in it, at any depth" {
-  var player = Player(1)
-  belemark = player.sees(player.keys_to(5) + "\r{back}").ledger().entries[5]
-  expect belemark.name == "Belemark" and belemark.mark == "✓"
-  hazelholt = player.sees("\r\r{back}").ledger().entries[0]
-  expect hazelholt.name == "Hazelholt" and hazelholt.mark == "✗"
-
-  screen = player.sees(back)
-  expect screen.ledger().entries.map(entry => copy entry.mark) == ["", "", "", "", "", "✗", ""]
-  expect screen.line(0).ends_with(" 9 days left")
-  expect_true_page(player.app, screen)
-}
-
-test "the way to the lost household keeps its ticks, and so does a wrong door" {
-  var player = Player(each(1, 2027))
-  for _ in 0..6 { _ = player.goes_right() }
-  wrong = player.wrong_part() else panic("the street has other doors")
-  var screen = player.sees(player.keys_to(wrong) + "\r")
-  for _ in 0..7 {
-    expect screen.ledger().entries.any(entry => entry.is_selected and entry.mark == "✓")
-    screen = player.sees(back)
   }
 }
 

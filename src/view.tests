@@ -10,24 +10,6 @@ test "the first screen has the form, the days and the provinces" {
   expect screen.contains("11 days left") and screen.contains("7 provinces")
 }
 
-test "the numbers on the screen are each part's totals, and add up to the bottom row" {
-  var player = Player(each(1, 2, 3))
-  _ = player.types("f".repeat(each(0, 4, 6)))
-  for _ in 0..6 {
-    ledger = player.sees("").ledger()
-    var sums: List<Int> = [0, 0, 0, 0]
-    for at, part in player.app.game.parts {
-      entry = ledger.entries[at]
-      expect entry.name == part.name
-      expect entry.totals == player.app.columns().map(fact => Int(part.total(fact.query())))
-      for column, total in entry.totals { sums[column] += total }
-    }
-
-    expect ledger.sum.name == player.app.game.here().name and ledger.sum.totals == sums
-    _ = player.goes_right()
-  }
-}
-
 test "only a zoom into a new place costs a day" {
   var player = Player()
   expect player.types("{down}{up}{right}hjkl1234fF{back}").contains("11 days left")
