@@ -1,9 +1,9 @@
 // A postbag's pages of prose: the briefing before its search, and the report after it.
 import extra/tui { Frame }
 import ./app { App }
-import ./game
 import ./household { everyone }
 import ./paint { Rgb, alarm, hue, ink, paper, printed, put_right, written }
+import ./solution { Solution }
 import ./story_page { days_in_all }
 
 const sheet_columns = 78
@@ -54,11 +54,10 @@ pub fn report(app: App, columns: Size, rows: Size) -> Frame {
 
 // Writes a form's answers, its address and its day of delivery, in three rows.
 fn fill_in(edit card: Frame, row: Int, app: App, form: Size) {
-  solved = game.go_straight(app.game.country(), app.game.days_allowed, [form])
-  door = solved.parts[solved.right_part(form) else panic("it's on the household's street")]
-  names = [door.name] + solved.trail[1..].reversed().map(place => copy place.name)
+  solution = Solution(app.game, form)
+  names = solution.names.reversed()
   card.put(2, row, "Form {form + 1}", printed)
-  card.put(answers_column, row, door.census.groups[0].household.description(), written)
+  card.put(answers_column, row, solution.household.description(), written)
   card.put(answers_column, row + 1, "{names[..4].join(", ")},", written)
   card.put(answers_column, row + 2, names[4..].join(", "), written)
   fate = if app.game.delivery_days[form] is some(day) {

@@ -1,9 +1,10 @@
 // A plain game's pages of prose: the briefing before a search, and the report after it.
 import extra/tui { Frame }
 import ./app { App }
-import ./game
 import ./household { everyone }
 import ./paint { Rgb, alarm, hue, ink, paper, printed, written }
+import ./place { Level }
+import ./solution { Solution }
 
 const card_columns = 30
 const prose_columns = 45
@@ -38,9 +39,8 @@ pub fn days_in_all(app: App) -> Text {
 }
 
 pub fn report(app: App, columns: Size, rows: Size) -> Frame {
-  solved = game.go_straight(app.game.country(), app.game.days_allowed, [0])
-  door = solved.parts[solved.right_part(0) else panic("it's on the household's street")]
-  animal = door.census.groups[0].household.animal.phrase
+  solution = Solution(app.game, 0)
+  animal = solution.household.animal.phrase
   days_taken = app.game.visited.size
   clerk = "The office clerk, reading the same totals, needs {app.clerks_days} days."
   var sheet = if app.game.is_won() {
@@ -52,33 +52,25 @@ pub fn report(app: App, columns: Size, rows: Size) -> Frame {
   } else {
     story("THE COUNT HAS CLOSED", alarm, [
       "The address turns up a week later, stuck to the lid of a honey jar.",
-      how_close(app, solved),
+      how_close(app, solution),
       clerk,
     ])
   }
 
-  names = solved.trail[1..].reversed().map(place => copy place.name)
-  address = [
-    "{door.name}, {names[0]}",
-    "{names[1]}, {names[2]}",
-    "{names[3]}, {names[4]}",
-    names[5],
-  ]
+  address = solution.names.reversed().chunks(2).map(names => names.join(", "))
   sheet.put_frame(0, 0, form_card(app, animal, address))
   paint.page_with(sheet, columns, rows, [("n", "next country"), ("q", "quit")])
 }
 
 // Names the smallest place on the right trail that the player zoomed into.
-fn how_close(app: App, solved: game.Game) -> Text {
-  depth = solved.address.size
-  for reached in reverse 1..=depth {
-    if app.game.visited.any(address => address == solved.address[..reached]) {
-      place = solved.trail[reached]
-      return "You got as far as the right {place.level.name}, {place.name}."
+fn how_close(app: App, solution: Solution) -> Text {
+  for depth in reverse 1..=solution.street.size {
+    if app.game.visited.any(address => address == solution.street[..depth]) {
+      return "You got as far as the right {Level.all[depth].name}, {solution.names[depth - 1]}."
     }
   }
 
-  "You never tried the right province, {solved.trail[1].name}."
+  "You never tried the right province, {solution.names[0]}."
 }
 
 // Returns a sheet with a title and paragraphs, and room for the form on their left.

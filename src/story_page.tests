@@ -5,6 +5,7 @@ import ./desk { Desk }
 import ./place { Place }
 import ./player { Player, back }
 import ./true_card { true_plain_card }
+import ./game
 
 // The clerk needs 7, 11 and 16 days in these, so they allow 11, 12 and 17.
 const countries: List<(u32, Size, Size)> = [(3, 7, 11), (2027, 11, 12), (2325, 16, 17)]
