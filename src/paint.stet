@@ -51,16 +51,6 @@ pub fn run(text: Str, color: Rgb, bold: Bool = false) -> Run {
   Run { text, style: ink(color, bold) }
 }
 
-// What's printed on a census form, and what was filled in.
-pub const printed = ink(night.toward(gray, 60), background: paper)
-pub const written = ink(night, bold: true, background: paper)
-
-pub fn blank_card(columns: Size, rows: Size) -> Frame {
-  var card = Frame.new((columns, rows))
-  for row in 0..rows { card.put(0, row, " ".repeat(columns), printed) }
-  card
-}
-
 pub fn blank(columns: Size, rows: Size) -> Frame {
   var frame = Frame.new((columns, rows))
   for row in 0..rows { frame.put(0, row, " ".repeat(columns), ink(paper)) }

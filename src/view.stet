@@ -3,11 +3,11 @@ import extra/term_ui as ui
 import extra/tui { Event, Frame, Key }
 import ./almanac_page
 import ./app { App, is_next_undelivered }
+import ./briefing_page
 import ./game { matches_in }
 import ./household { Animal }
-import ./postbag_page
+import ./report_page
 import ./search_page
-import ./story_page
 
 const min_columns = 80
 const min_rows = 20
@@ -49,10 +49,8 @@ fn key_in(event: Event) -> Key? {
 
 fn page(app: App, columns: Size, rows: Size) -> Frame {
   match app.page {
-    :briefing if app.mode is :postbag => postbag_page.briefing(app, columns, rows)
-    :report if app.mode is :postbag => postbag_page.report(app, columns, rows)
-    :briefing => story_page.briefing(app, columns, rows)
-    :report => story_page.report(app, columns, rows)
+    :briefing => briefing_page.draw(app, columns, rows)
+    :report => report_page.draw(app, columns, rows)
     :search => search_page.draw(app, columns, rows)
     :almanac(selected) => almanac_page.draw(app, selected, columns, rows)
   }

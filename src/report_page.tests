@@ -1,68 +1,17 @@
-import ./app { Mode }
-import ./clerk
-import ./deadline { ChosenDays }
-import ./desk { Desk }
-import ./place { Place }
 import ./player { Player, back }
-import ./true_card { true_plain_card }
-import ./game
+import ./true_card { true_plain_card, true_postbag_card }
 
 // The clerk needs 7, 11 and 16 days in these, so they allow 11, 12 and 17.
 const countries: List<(u32, Size, Size)> = [(3, 7, 11), (2027, 11, 12), (2325, 16, 17)]
 
-test "the briefing gives the days allowed and the households, and keeps the form's secrets" {
-  (number, _, allowed) = each(countries)
-  var player = Player(number, each((80, 20), (131, 41)))
-  country = copy player.app.game.country()
-  story = player.sees("?").story()
-  households = country.total(everyone).with_commas()
-  expect story.prose.contains("Exactly one of {country.name}'s {households} households matches it.")
-  expect story.prose.contains("You have {allowed} days in all.")
-  expect story.prose.contains("shows ✓, or ✗ once nothing untried in it has all three facts.")
-  expect story.prose.ends_with("the almanac will help you guess.")
-  expect story.form[..5] == true_plain_card(player.app)[..5]
-  expect story.form[5..].join("").chars.all(char => "AnimalAddress ░▒".contains("{char}"))
+// In both of these postbags, the households live in three districts.
+const postbags: List<(u32, u32)> = [(3, 4), (u32.max_value(), 0)]
 
-  // It gives the same days when it's read again later.
-  expect player.types("\r\r").contains(" {allowed - 1} days left")
-  expect player.sees("?").story() == story
-}
-
-// Country 51 has one of the longest names, and the clerk needs 13 days there.
-test "the briefing says so if the chosen days are too few for the clerk, and still fits" {
-  cases: List<(u32, ChosenDays, Text)> = [
-    (2027, 7, "You have 11 days, as 7 are too few for the clerk."),
-    (51, 12, "You have 13 days, as 12 are too few for the clerk."),
-    (51, 13, "You have 13 days in all."),
-    (51, 99, "You have 99 days in all."),
-  ]
-
-  (number, days, sentence) = each(cases)
-  var player = Player(number, (80, 20), days: days)
-  prose = player.sees("?").story().prose
-  expect prose.contains(sentence) and prose.ends_with("the almanac will help you guess.")
-}
-
-// Whether the clerk delivers every form, if the count closes after these days.
-fn clerk_wins_in(country: Place, days: Size) -> Bool {
-  var desk = Desk(game.Game(country, days))
-  clerk.search(edit desk)
-  desk.into_game().is_won()
-}
-
-test "what a briefing says of the days is true, and all of it shows in the smallest window" {
-  set_time_limit(120s)
-  (mode, days) = each((Mode.plain, 7), (Mode.plain, 10), (Mode.postbag, 7), (Mode.postbag, 17))
-  var player = Player(u32(each(45..60)), (80, 20), mode, days)
-  prose = player.sees("?").story().prose
-  country = player.app.game.country()
-  expect prose.contains("You have {player.app.game.days_allowed} days")
-
-  // Days that are just "too few" would have to be too few for anyone.
-  forms = List.filled_by(country.forms.size, form => Size(form))
-  expect not (prose.contains(" too few.") and game.go_straight(country, days, forms).is_won())
-  expect prose.contains(" {days} are too few for the clerk.") == not clerk_wins_in(country, days)
-  expect prose.ends_with(if mode is :plain { " help you guess." } else { " has all three facts." })
+fn expect_next_postbag(edit player: Player, number: u32) {
+  story = player.sees("n").story()
+  expect story.prose.starts_with("A POSTBAG OF THREE FORMS ")
+  expect story.form[0].ends_with(" Postbag no. {number}")
+  expect player.app == App(number, :postbag)
 }
 
 test "a delivery's report has the address, the animal, and the player's days and the clerk's" {
@@ -113,9 +62,40 @@ test "a closed count's report has the address, how far the player got, and the c
   )
 }
 
-test "both briefings have the same keys" {
-  var player = each(Player(2027, (80, 20)), Player(2024, (80, 20), :postbag))
-  expect player.sees("?").keys() == "Enter go to the map  a almanac  q quit"
+test "the third delivery wins, even on the last day" {
+  (number, next) = each(postbags)
+  wasted = each(0, 7)
+  var player = Player(number, (80, 20), :postbag)
+  _ = player.delivers(1)
+  player.wastes_days_until(17 - wasted)
+  _ = player.delivers(2)
+  _ = player.delivers(0)
+
+  story = player.sees("").story()
+  expect story.form == true_postbag_card(player.app, [17 + wasted, 7, 12 + wasted])
+  expect story.prose
+    == "ALL THREE DELIVERED You took {17 + wasted} of your 24 days. The office clerk, reading the same totals, needs {player.app.clerks_days} days."
+  expect_next_postbag(edit player, next)
+}
+
+test "if the last day delivers only the second, the count has closed" {
+  (number, next) = each(postbags)
+  var player = Player(number, (80, 20), :postbag)
+  _ = player.delivers(2)
+  player.wastes_days_until(5)
+  _ = player.delivers(0)
+
+  story = player.sees("").story()
+  expect story.form == true_postbag_card(player.app, [24, none, 7])
+  expect story.prose
+    == "THE COUNT HAS CLOSED You took 24 of your 24 days. The office clerk, reading the same totals, needs {player.app.clerks_days} days."
+  expect_next_postbag(edit player, next)
+}
+
+test "the report has every address though nothing was delivered" (number: u32) {
+  var player = Player(number, (80, 20), :postbag)
+  player.wastes_days_until(0)
+  expect player.sees("").story().form == true_postbag_card(player.app, [none, none, none])
 }
 
 test "a win's title is as green as a delivered form's tick, and n is offered" {
