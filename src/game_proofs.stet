@@ -20,9 +20,9 @@ pub proof fn only_one_door_matches(a: Game, a_door: Size, b: Game, b_door: Size,
     matches_in(b.parts[b_door], form) > 0
   claim a.address == b.address and a_door == b_door
 
-  at_a_street(a, a_door, form)
-  at_a_street(b, b_door, form)
-  same_turns(a, b, 6, form)
+  right_part_is_on_the_way(a, form, a_door)
+  right_part_is_on_the_way(b, form, b_door)
+  one_way_down(a.trail[0], form, a.address + [a_door], b.address + [b_door])
 }
 
 // A lost household's street, like each place above it, has all of its kin in the country.
@@ -34,7 +34,8 @@ pub proof fn neighbors_are_together(game: Game, depth: Int, form: Form) {
 
   if depth > 0 {
     neighbors_are_together(game, depth - 1, form)
-    same_forms(game, depth - 1)
+    trail_is_at_its_address(game, depth - 1)
+    level_at(game.trail[0], game.address[..depth - 1])
     matches_above(game, depth, form)
   }
 }
@@ -52,32 +53,10 @@ pub proof fn one_county_and_different_streets(game: Game, form: Form, other: For
       and game.trail[depth].forms == game.trail[0].forms
       and matches_in(game.trail[depth], form) > 0
   } by {
+    trail_is_at_its_address(game, depth)
+    level_at(game.trail[0], game.address[..depth])
     matches_above(game, depth, form)
   }
-}
-
-proof fn at_a_street(game: Game, door: Size, form: Form) {
-  require game.trail[0].level is :country
-  require door < game.parts.size,
-    game.parts[door].level is :door,
-    matches_in(game.parts[door], form) > 0
-  claim game.address.size == 6 and matches_in(game.trail[6], form) > 0
-
-  level_follows_depth(game, game.address.size)
-}
-
-proof fn same_forms(game: Game, depth: Int) {
-  require 0 <= depth <= game.address.size
-  claim game.trail[depth].forms == game.trail[0].forms
-
-  if depth > 0 { same_forms(game, depth - 1) }
-}
-
-proof fn level_follows_depth(game: Game, depth: Int) {
-  require game.trail[0].level is :country, 0 <= depth <= game.address.size
-  claim game.trail[depth].level.depth == depth
-
-  if depth > 0 { level_follows_depth(game, depth - 1) }
 }
 
 // Every place on the way to a match has a match.
@@ -87,22 +66,6 @@ proof fn matches_above(game: Game, depth: Int, form: Form) {
   decreases game.address.size - depth
 
   if depth < game.address.size { matches_above(game, depth + 1, form) }
-}
-
-proof fn same_turns(a: Game, b: Game, depth: Int, form: Form) {
-  require a.trail[0] == b.trail[0], matches_in(a.trail[0], form) == 1
-  require 0 <= depth <= a.address.size, a.address.size == b.address.size
-  require matches_in(a.trail[a.address.size], form) > 0,
-    matches_in(b.trail[b.address.size], form) > 0
-  claim a.trail[depth] == b.trail[depth] and matches_in(a.trail[depth], form) == 1
-  claim every above in 0..depth { a.address[above] == b.address[above] }
-
-  if depth > 0 {
-    same_turns(a, b, depth - 1, form)
-    matches_above(a, depth, form)
-    matches_above(b, depth, form)
-    one_part_has_it(a.trail[depth - 1].parts(), a.address[depth - 1], b.address[depth - 1], form)
-  }
 }
 
 proof fn one_part_has_it(parts: [Place], i: Int, j: Int, form: Form) {
@@ -119,6 +82,16 @@ spec fn place_at(country: Place, address: [Size]) -> Place? {
   last = address.last() else return country
   above = try place_at(country, address[..address.size - 1])
   above.parts().get(last)
+}
+
+// Each zoom goes down one level, and every place has the country's forms.
+proof fn level_at(country: Place, address: [Size]) {
+  require country.forms.size > 0
+  claim if place_at(country, address) is some(place) {
+    place.level.depth == min(country.level.depth + address.size, 7) and place.forms == country.forms
+  }
+
+  if address.size > 0 { level_at(country, address[..address.size - 1]) }
 }
 
 spec fn has_lead(leads: [Lead], form: Int, address: [Size]) -> Bool {
@@ -215,12 +188,14 @@ spec fn has_no_wrong_turn(game: Game) -> Bool {
 }
 
 proof fn right_part_is_on_the_way(game: Game, form: Form, part: Size) {
-  require part < game.parts.size, matches_in(game.parts[part], form) > 0
+  require game.trail[0].forms.has(form),
+    part < game.parts.size,
+    matches_in(game.parts[part], form) > 0
   claim lives_at(game.trail[0], form, game.address + [part])
-  claim if is_playable(game.trail[0]) { game.address.size < fewest_days }
+  claim if is_playable(game.trail[0]) { game.parts[part].level.depth == game.address.size + 1 }
 
   trail_is_at_its_address(game, game.address.size)
-  if is_playable(game.trail[0]) { level_follows_depth(game, game.address.size) }
+  level_at(game.trail[0], game.address)
 }
 
 // The count can't close on a search with no wrong turn, if any search could win in its days.
@@ -269,17 +244,10 @@ proof fn is_on_every_route(country: Place, route: [Address], form: Form, address
   claim route.has(address)
 
   if route.first_where(paid => is_door_for(country, form, paid)) is some(door) {
-    depth_at(country, door)
+    level_at(country, door)
     paid_above(country, route, form, door, address.size)
     one_way_down(country, form, address, door[..address.size])
   }
-}
-
-proof fn depth_at(country: Place, address: [Size]) {
-  require is_playable(country)
-  claim if place_at(country, address) is some(place) { place.level.depth <= address.size }
-
-  if address.size > 0 { depth_at(country, address[..address.size - 1]) }
 }
 
 proof fn paid_above(country: Place, route: [Address], form: Form, address: Address, depth: Int) {
@@ -291,6 +259,7 @@ proof fn paid_above(country: Place, route: [Address], form: Form, address: Addre
   if depth < address.size { paid_above(country, route, form, address, depth + 1) }
 }
 
+// At each depth, a form's household lives at just one address.
 proof fn one_way_down(country: Place, form: Form, a: [Size], b: [Size]) {
   require matches_in(country, form) == 1, a.size == b.size
   require lives_at(country, form, a), lives_at(country, form, b)

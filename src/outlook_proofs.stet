@@ -72,15 +72,6 @@ spec fn steps_from(game: Game, route: [Address], form: Int, depth: Int) -> Int {
   route.count(step => step.size >= depth and is_on_way(game, form, step))
 }
 
-proof fn level_at(country: Place, address: [Size]) {
-  require is_playable(country)
-  claim if place_at(country, address) is some(place) {
-    place.level.depth == min(address.size, 7) and place.forms == country.forms
-  }
-
-  if address.size > 0 { level_at(country, address[..address.size - 1]) }
-}
-
 proof fn has_step_at(game: Game, route: [Address], form: Size, depth: Int) {
   require is_winning(game, route), form < game.trail[0].forms.size, 0 < depth <= fewest_days
 
