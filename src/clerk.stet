@@ -4,6 +4,7 @@ import ./almanac
 import ./desk { Desk, game_at }
 import ./game { is_playable, keeps_deliveries, matches_in }
 import ./household { Fact }
+import ./place { door_depth }
 
 pub fn search(edit desk: Desk) {
   claim game_at(desk).trail[0] == old game_at(desk).trail[0]
@@ -66,7 +67,7 @@ fn search_here(edit desk: Desk, form: Size, clues: [List<Fact>]) {
     game_at(desk).trail == before.trail and matches_in(before.trail[before.address.size], lost) == 0
   }
 
-  decreases 7 - game_at(desk).trail[game_at(desk).address.size].level.depth
+  decreases door_depth - game_at(desk).trail[game_at(desk).address.size].level.depth
 
   is_street = desk.part_level() is :door
   leads = leads_in_order(desk, form, clues)

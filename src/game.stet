@@ -2,7 +2,7 @@
 import ./census { tally }
 import ./household { Form, Query, are_distinct }
 import ./leads { Lead, apart_from_first, best_case, days_by, days_together, is_choice, with_first }
-import ./place { Place, level_below }
+import ./place { Place, county_depth, door_depth, level_below, street_depth }
 
 part game_proofs, outlook_proofs
 
@@ -262,9 +262,6 @@ pub fn Game.right_part(self, form: Size) -> Size? {
   @parts.find_where(part => part.total(query) > 0)
 }
 
-// Six zooms to the street, and one knock.
-pub const fewest_days = 7
-
 // A whole country, with one household that matches each form.
 pub spec fn is_playable(country: Place) -> Bool {
   country.level is :country
@@ -282,9 +279,9 @@ pub spec fn can_be_won(country: Place, days: Int) -> Bool {
 pub fn go_straight(country: Place, days_allowed: Size, order: [Size]) -> Game {
   require every form in order { form < country.forms.size }
 
-  // Any game that allows the fewest days for each form can be won.
+  // Any game that allows six zooms and a knock for each form can be won.
   claim result.trail[0] == country and result.days_allowed == days_allowed
-  claim if is_playable(country) and days_allowed >= fewest_days * order.size {
+  claim if is_playable(country) and days_allowed >= door_depth * order.size {
     every form in order { result.is_delivered(form) }
   }
 
@@ -295,7 +292,7 @@ pub fn go_straight(country: Place, days_allowed: Size, order: [Size]) -> Game {
 
   var search = Game(country, days_allowed)
   for done, form in order {
-    invariant search.visited.size <= fewest_days * done
+    invariant search.visited.size <= door_depth * done
 
     // So it never pays for anything that another winning route could do without.
     invariant if is_playable(country) { has_no_wrong_turn(search) }
@@ -310,11 +307,10 @@ fn go_to_door(edit search: Game, form: Size) {
   require form < search.forms().size
   spec before = old search
   spec is_straight = is_playable(before.trail[0]) and has_no_wrong_turn(before)
-  spec is_fair = (is_playable(before.trail[0]) and before.days_left() >= fewest_days)
+  spec is_fair = (is_playable(before.trail[0]) and before.days_left() >= door_depth)
     or (is_straight and can_be_won(before.trail[0], before.days_allowed))
   claim search.trail[0] == before.trail[0] and search.days_allowed == before.days_allowed
-  claim search.visited.size <= before.visited.size + fewest_days
-    and keeps_deliveries(before, search)
+  claim search.visited.size <= before.visited.size + door_depth and keeps_deliveries(before, search)
   claim if is_straight { has_no_wrong_turn(search) }
   claim if is_fair { search.is_delivered(form) }
 
@@ -327,11 +323,11 @@ fn go_to_door(edit search: Game, form: Size) {
     search.zoom_out()
   }
 
-  for day in 0..fewest_days {
+  for day in 0..door_depth {
     invariant search.visited.size <= before.visited.size + day and keeps_deliveries(before, search)
     invariant if is_straight { has_no_wrong_turn(search) }
     invariant if is_fair and not search.is_delivered(form) {
-      day < fewest_days
+      day < door_depth
         and search.trail[search.address.size].level.depth == day
         and matches_in(search.trail[search.address.size], before.trail[0].forms[form]) > 0
     }

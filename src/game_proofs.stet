@@ -44,11 +44,13 @@ pub proof fn neighbors_are_together(game: Game, depth: Int, form: Form) {
 pub proof fn one_county_and_different_streets(game: Game, form: Form, other: Form) {
   require is_playable(game.trail[0]), are_distinct(game.trail[0].forms)
   require game.trail[0].forms.has(form), game.trail[0].forms.has(other), other != form
-  require game.address.size == 6, matches_in(game.trail[6], form) > 0
-  claim game.trail[2].level is :county and matches_in(game.trail[2], other) == 1
-  claim game.trail[6].level is :street and matches_in(game.trail[6], other) == 0
+  require game.address.size == street_depth, matches_in(game.trail[street_depth], form) > 0
+  claim game.trail[county_depth].level is :county
+    and matches_in(game.trail[county_depth], other) == 1
+  claim game.trail[street_depth].level is :street
+    and matches_in(game.trail[street_depth], other) == 0
 
-  prove every depth in 0..=6 {
+  prove every depth in 0..=street_depth {
     game.trail[depth].level.depth == depth
       and game.trail[depth].forms == game.trail[0].forms
       and matches_in(game.trail[depth], form) > 0
@@ -88,7 +90,8 @@ spec fn place_at(country: Place, address: [Size]) -> Place? {
 proof fn level_at(country: Place, address: [Size]) {
   require country.forms.size > 0
   claim if place_at(country, address) is some(place) {
-    place.level.depth == min(country.level.depth + address.size, 7) and place.forms == country.forms
+    place.level.depth == min(country.level.depth + address.size, door_depth)
+      and place.forms == country.forms
   }
 
   if address.size > 0 { level_at(country, address[..address.size - 1]) }
@@ -139,7 +142,7 @@ proof fn has_lead_inside(game: Game, form: Size, address: Address, place: Place,
       and lead.address[..address.size + 1] == address + [part]
   }
 
-  decreases 7 - place.level.depth
+  decreases door_depth - place.level.depth
 
   inner = place.parts()[part]
   prove (address + [part])[..address.size] == address
@@ -182,7 +185,7 @@ spec fn reaches_every_door(country: Place, route: [Address]) -> Bool {
 // Every day so far was spent on the way to a lost household.
 spec fn has_no_wrong_turn(game: Game) -> Bool {
   every paid in game.visited {
-    paid.size <= fewest_days
+    paid.size <= door_depth
       and any form in game.trail[0].forms { lives_at(game.trail[0], form, paid) }
   }
 }
@@ -240,7 +243,7 @@ proof fn a_win_takes_longer(search: Game, route: [Address], form: Size) {
 // There's only one way to a form's door, so a winning route has each place on it.
 proof fn is_on_every_route(country: Place, route: [Address], form: Form, address: Address) {
   require is_playable(country), reaches_every_door(country, route), country.forms.has(form)
-  require 0 < address.size <= fewest_days, lives_at(country, form, address)
+  require 0 < address.size <= door_depth, lives_at(country, form, address)
   claim route.has(address)
 
   if route.first_where(paid => is_door_for(country, form, paid)) is some(door) {

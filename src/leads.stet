@@ -1,7 +1,7 @@
 // The leads of a search, and the fewest days that they could take. No place is ever passed in here,
 // so the answer can't give an address away.
 import ./game { Address }
-import ./place { Level }
+import ./place { door_depth, street_depth }
 
 // A place or a door that has been on the map with all of a form's facts, and hasn't been visited.
 // A form goes by its position in the country's list.
@@ -36,8 +36,10 @@ pub spec fn days_by(choice: [Address], forms: [Size]) -> Int {
     + days_by(choice, apart_from_first(choice, forms))
 }
 
+// The days that some forms take if they all choose a lead at this depth. It's the spec for
+// `days_from`, and is kept apart from it so that one slip can't change both.
 pub spec fn days_together(depth: Int, form_count: Int) -> Int {
-  if depth == 7 { form_count } else { max(6 - depth, 0) + 2 * form_count }
+  if depth == door_depth { form_count } else { max(street_depth - depth, 0) + 2 * form_count }
 }
 
 // The fewest days for these forms, with one lead chosen for each. It's none if a form has no lead.
@@ -111,6 +113,8 @@ fn has_lead(leads: [Lead], form: Size, address: Address) -> Bool {
 
 // Forms share the zooms from their lead down to a ward. Each then has its own street and door.
 fn days_from(depth: Size, form_count: Size) -> Size {
-  if depth == Level.door.depth { return form_count }
-  max(Level.street.depth - depth, 0) + 2 * form_count
+  claim result == days_together(depth, form_count)
+
+  if depth == door_depth { return form_count }
+  max(street_depth - depth, 0) + 2 * form_count
 }

@@ -39,7 +39,7 @@ spec fn is_winning(game: Game, route: [Address]) -> Bool {
 
 // Whether a step is on the way to a form's door.
 spec fn is_on_way(game: Game, form: Int, step: [Size]) -> Bool {
-  0 < step.size <= fewest_days
+  0 < step.size <= door_depth
     and 0 <= form < game.trail[0].forms.size
     and lives_at(game.trail[0], game.trail[0].forms[form], step)
 }
@@ -73,7 +73,7 @@ spec fn steps_from(game: Game, route: [Address], form: Int, depth: Int) -> Int {
 }
 
 proof fn has_step_at(game: Game, route: [Address], form: Size, depth: Int) {
-  require is_winning(game, route), form < game.trail[0].forms.size, 0 < depth <= fewest_days
+  require is_winning(game, route), form < game.trail[0].forms.size, 0 < depth <= door_depth
 
   spec step = step_at(game, route, form, depth)
   claim route.has(step) and step.size == depth and is_on_way(game, form, step)
@@ -91,8 +91,8 @@ proof fn has_true_lead(game: Game, route: [Address], form: Size) {
   spec lead = true_lead(game, route, form)
   claim route.has(lead) and is_true_lead(game, form, lead) and has_lead(game.leads, form, lead)
 
-  has_step_at(game, route, form, fewest_days)
-  door = step_at(game, route, form, fewest_days)
+  has_step_at(game, route, form, door_depth)
+  door = step_at(game, route, form, door_depth)
   level_at(game.trail[0], door)
   has_true_lead_above(game, route, form, door)
 }
@@ -149,7 +149,7 @@ proof fn shared_step(game: Game, route: [Address], a: Size, b: Size, step: Addre
 
   spec lead = true_lead(game, route, a)
   spec other = true_lead(game, route, b)
-  claim lead == other and step.size < 6
+  claim lead == other and step.size < street_depth
 
   (country, forms) = (game.trail[0], game.trail[0].forms)
   has_true_lead(game, route, a)
@@ -158,17 +158,17 @@ proof fn shared_step(game: Game, route: [Address], a: Size, b: Size, step: Addre
   way_is_paid_to_lead(game, route, b, other, step)
   if lead.size < other.size { visited_above(game, other[..other.size - 1], lead.size) }
   if other.size < lead.size { visited_above(game, lead[..lead.size - 1], other.size) }
-  if step.size >= 6 {
-    paid_above(country, route, forms[a], step, 6)
-    paid_above(country, route, forms[b], step, 6)  // So both would live on its street.
-    no_street_is_shared(country, forms[a], forms[b], step[..6])
+  if step.size >= street_depth {
+    paid_above(country, route, forms[a], step, street_depth)
+    paid_above(country, route, forms[b], step, street_depth)  // So both would live on its street.
+    no_street_is_shared(country, forms[a], forms[b], step[..street_depth])
   }
 }
 
 proof fn no_street_is_shared(country: Place, form: Form, other: Form, street: [Size]) {
   require is_playable(country), are_distinct(country.forms)
   require country.forms.has(form), country.forms.has(other), other != form
-  require street.size == 6, lives_at(country, form, street)
+  require street.size == street_depth, lives_at(country, form, street)
   claim not lives_at(country, other, street)
 
   level_at(country, street)
@@ -180,11 +180,11 @@ proof fn counts_add<T: Exact>(xs: [T], f: fn(T) -> Bool, g: fn(T) -> Bool, both:
 }
 
 proof fn each_level_takes_a_day(game: Game, route: [Address], form: Size, depth: Int) {
-  require is_winning(game, route), form < game.trail[0].forms.size, 0 < depth <= 8
-  claim steps_from(game, route, form, depth) >= 8 - depth
-  decreases 8 - depth
+  require is_winning(game, route), form < game.trail[0].forms.size, 0 < depth <= door_depth + 1
+  claim steps_from(game, route, form, depth) >= door_depth + 1 - depth
+  decreases door_depth + 1 - depth
 
-  if depth < 8 {
+  if depth <= door_depth {
     each_level_takes_a_day(game, route, form, depth + 1)
     has_step_at(game, route, form, depth)
   }
@@ -199,7 +199,7 @@ proof fn one_lead_takes_its_days(game: Game, route: [Address], forms: [Size], le
 
   (form, rest) = (forms[0], forms[1..])
   has_true_lead(game, route, form)
-  depth = if rest.is_empty() { lead.size } else { max(lead.size, 6) }
+  depth = if rest.is_empty() { lead.size } else { max(lead.size, street_depth) }
   each_level_takes_a_day(game, route, form, depth)
   prove every step in route {
     if step.size >= depth and is_on_way(game, form, step) { not game.visited.has(step) }

@@ -19,6 +19,14 @@ pub table Level | depth: Int | plural: Str {
   door          | 7          | "doors"
 }
 
+// A depth is also the size of an address, and the days that it takes to go straight there.
+pub const county_depth = Level.county.depth
+pub const street_depth = Level.street.depth
+pub const door_depth = Level.door.depth
+
+// The claims use these names too, so this holds them to the rules: six zooms, and then a knock.
+claim county_depth == 2 and street_depth == 6 and door_depth == 7
+
 pub table level_below(level: Level) -> Level {
   :country         => :province
   :province        => :county
