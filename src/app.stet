@@ -1,9 +1,10 @@
 // The state of the interface, and what the player can do to it. It knows nothing about drawing.
+import ./address { Address }
 import ./chart { Chart }
 import ./deadline { ChosenDays }
-import ./game { Address, Game, can_be_won, is_playable, matches_in }
+import ./game { Game, can_be_won }
 import ./household { Animal, Fact, Form, all_facts, usual_form }
-import ./place { Place, is_whole_country }
+import ./place { Place, is_playable, is_whole_country, matches_in }
 
 // The ledger has a column for each of the form's facts, and a spare one for any other.
 pub type Column = Int where 0 <= it <= 3

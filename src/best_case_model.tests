@@ -1,5 +1,5 @@
 // A slow model of the best case, for the tests. It calls nothing of the game's.
-import ./game { Address }
+import ./address { Address }
 
 // `choices` has each undelivered form's leads, and `chosen` one for each of the first few forms.
 pub fn try_every_choice(choices: [List<Address>], chosen: List<Address> = []) -> Int? {

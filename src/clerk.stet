@@ -2,9 +2,9 @@
 // the clerk knows of a country comes from the desk.
 import ./almanac
 import ./desk { Desk, game_at }
-import ./game { is_playable, keeps_deliveries, matches_in }
+import ./game { keeps_deliveries }
 import ./household { Fact }
-import ./place { door_depth }
+import ./place { door_depth, is_playable, matches_in }
 
 pub fn search(edit desk: Desk) {
   claim game_at(desk).trail[0] == old game_at(desk).trail[0]

@@ -2,8 +2,8 @@
 // reasoning needs.
 import ./clerk
 import ./desk { Desk }
-import ./game { Game, is_playable }
-import ./place { Place }
+import ./game { Game }
+import ./place { Place, is_playable }
 
 pub const usual_days = 11
 pub const postbag_days = 24

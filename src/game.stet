@@ -1,13 +1,16 @@
 // One search: where the player is, what they've paid to see, and how it ends.
+import ./address {
+  Address, is_door_for, level_at, lives_at, no_street_is_shared, one_way_down, paid_above, place_at,
+  reaches_every_door,
+}
 import ./census { tally }
 import ./household { Form, Query, are_distinct }
 import ./leads { Lead, apart_from_first, best_case, days_by, days_together, is_choice, with_first }
-import ./place { Place, county_depth, door_depth, level_below, street_depth }
+import ./place {
+  Place, county_depth, door_depth, is_playable, level_below, matches_in, street_depth,
+}
 
 part game_proofs, outlook_proofs
-
-// The position of a place in its parent, for each zoom from the whole country.
-pub type Address = List<Size>
 
 pub type Outcome = searching | delivered | count_closed
 
@@ -65,8 +68,6 @@ pub type Game {
     (day is not none)
       == any paid in @visited { is_door_for(@trail[0], @trail[0].forms[form], paid) }
   }
-
-pub spec fn matches_in(place: Place, form: Form) -> Int { tally(place.census.groups, form.query()) }
 
 pub spec fn keeps_deliveries(before: Game, after: Game) -> Bool {
   before.delivery_days.size == after.delivery_days.size
@@ -260,13 +261,6 @@ pub fn Game.right_part(self, form: Size) -> Size? {
 
   query = @forms()[form].query()
   @parts.find_where(part => part.total(query) > 0)
-}
-
-// A whole country, with one household that matches each form.
-pub spec fn is_playable(country: Place) -> Bool {
-  country.level is :country
-    and country.forms.size > 0
-    and every form in country.forms { matches_in(country, form) == 1 }
 }
 
 // These days are enough to pay for a route to every form's door.

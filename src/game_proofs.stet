@@ -70,33 +70,6 @@ proof fn matches_above(game: Game, depth: Int, form: Form) {
   if depth < game.address.size { matches_above(game, depth + 1, form) }
 }
 
-proof fn one_part_has_it(parts: [Place], i: Int, j: Int, form: Form) {
-  require parts.sum(part => tally(part.census.groups, form.query())) == 1
-  require 0 <= i < parts.size,
-    0 <= j < parts.size,
-    matches_in(parts[i], form) > 0,
-    matches_in(parts[j], form) > 0
-  claim i == j and matches_in(parts[i], form) == 1
-}
-
-// The place that a search would find at an address.
-spec fn place_at(country: Place, address: [Size]) -> Place? {
-  last = address.last() else return country
-  above = try place_at(country, address[..address.size - 1])
-  above.parts().get(last)
-}
-
-// Each zoom goes down one level, and every place has the country's forms.
-proof fn level_at(country: Place, address: [Size]) {
-  require country.forms.size > 0
-  claim if place_at(country, address) is some(place) {
-    place.level.depth == min(country.level.depth + address.size, door_depth)
-      and place.forms == country.forms
-  }
-
-  if address.size > 0 { level_at(country, address[..address.size - 1]) }
-}
-
 spec fn has_lead(leads: [Lead], form: Int, address: [Size]) -> Bool {
   any lead in leads { lead.form == form and lead.address == address }
 }
@@ -161,25 +134,6 @@ spec fn part_with(parts: [Place], form: Form) -> Int {
   }
 
   parts.find_where(part => matches_in(part, form) > 0) else 0
-}
-
-spec fn is_door_for(country: Place, form: Form, address: [Size]) -> Bool {
-  place_at(country, address) is some(place) and place.level is :door and matches_in(place, form) > 0
-}
-
-spec fn lives_at(country: Place, form: Form, address: [Size]) -> Bool {
-  place_at(country, address) is some(place) and matches_in(place, form) > 0
-}
-
-// What a winner has paid for: each form's door, and nothing without the place that it's in.
-spec fn reaches_every_door(country: Place, route: [Address]) -> Bool {
-  has_no_gap = every paid in route {
-    paid.size == 1 or (paid.size > 1 and route.has(paid[..paid.size - 1]))
-  }
-
-  has_no_gap and every form in country.forms {
-    any paid in route { is_door_for(country, form, paid) }
-  }
 }
 
 // Every day so far was spent on the way to a lost household.
@@ -250,27 +204,5 @@ proof fn is_on_every_route(country: Place, route: [Address], form: Form, address
     level_at(country, door)
     paid_above(country, route, form, door, address.size)
     one_way_down(country, form, address, door[..address.size])
-  }
-}
-
-proof fn paid_above(country: Place, route: [Address], form: Form, address: Address, depth: Int) {
-  require reaches_every_door(country, route), route.has(address)
-  require lives_at(country, form, address), 0 < depth <= address.size
-  claim route.has(address[..depth]) and lives_at(country, form, address[..depth])
-  decreases address.size - depth
-
-  if depth < address.size { paid_above(country, route, form, address, depth + 1) }
-}
-
-// At each depth, a form's household lives at just one address.
-proof fn one_way_down(country: Place, form: Form, a: [Size], b: [Size]) {
-  require matches_in(country, form) == 1, a.size == b.size
-  require lives_at(country, form, a), lives_at(country, form, b)
-  claim a == b and place_at(country, a) is some(place) and matches_in(place, form) == 1
-
-  last = a.size - 1
-  if last >= 0 and place_at(country, a[..last]) is some(above) {
-    one_way_down(country, form, a[..last], b[..last])
-    one_part_has_it(above.parts(), a[last], b[last], form)
   }
 }

@@ -1,6 +1,6 @@
 // The leads of a search, and the fewest days that they could take. No place is ever passed in here,
 // so the answer can't give an address away.
-import ./game { Address }
+import ./address { Address }
 import ./place { door_depth, street_depth }
 
 // A place or a door that has been on the map with all of a form's facts, and hasn't been visited.

@@ -165,15 +165,6 @@ proof fn shared_step(game: Game, route: [Address], a: Size, b: Size, step: Addre
   }
 }
 
-proof fn no_street_is_shared(country: Place, form: Form, other: Form, street: [Size]) {
-  require is_playable(country), are_distinct(country.forms)
-  require country.forms.has(form), country.forms.has(other), other != form
-  require street.size == street_depth, lives_at(country, form, street)
-  claim not lives_at(country, other, street)
-
-  level_at(country, street)
-}
-
 proof fn counts_add<T: Exact>(xs: [T], f: fn(T) -> Bool, g: fn(T) -> Bool, both: fn(T) -> Bool) {
   require every x in xs { Int(f(x)) + Int(g(x)) <= Int(both(x)) }
   claim xs.count(f) + xs.count(g) <= xs.count(both)

@@ -75,6 +75,15 @@ pub spec fn is_whole_country(place: Place) -> Bool {
   }
 }
 
+// A whole country, with one household that matches each form.
+pub spec fn is_playable(country: Place) -> Bool {
+  country.level is :country
+    and country.forms.size > 0
+    and every form in country.forms { matches_in(country, form) == 1 }
+}
+
+pub spec fn matches_in(place: Place, form: Form) -> Int { tally(place.census.groups, form.query()) }
+
 fn invent_country(take forms: List<Form>, edit rng: Rng) -> Place {
   proved require are_distinct(forms)
   claim result.forms == old forms and is_whole_country(result)

@@ -1,5 +1,6 @@
 // Who a form belongs to and where they live, which a report tells once the search is over.
-import ./game { Address, Game, go_straight }
+import ./address { Address }
+import ./game { Game, go_straight }
 import ./household { Household }
 
 pub data Solution {

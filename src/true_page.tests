@@ -2,9 +2,9 @@
 // all of it and compare it with the game: the top and status lines, then the ledger, then the map.
 import vectors { vec2 }
 import extra/tui { Color }
+import ./address { Address }
 import ./app { App }
 import ./best_case_model { try_every_choice }
-import ./game { Address }
 import ./household { Animal, Children, Fact, Form, Home, Query, Trade, everyone }
 import ./map
 import ./paint { alarm, hue, paper }

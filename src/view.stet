@@ -4,8 +4,9 @@ import extra/tui { Event, Frame, Key }
 import ./almanac_page
 import ./app { App, is_next_undelivered }
 import ./briefing_page
-import ./game { matches_in }
+import ./game
 import ./household { Animal }
+import ./place { matches_in }
 import ./report_page
 import ./search_page
 
