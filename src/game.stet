@@ -3,9 +3,10 @@ import ./address {
   Address, is_door_for, level_at, lives_at, no_street_is_shared, one_way_down, paid_above, place_at,
   reaches_every_door,
 }
+import ./best_case { apart_from_first, best_case, days_by, days_together, is_choice, with_first }
 import ./census { tally }
 import ./household { Form, Query, are_distinct }
-import ./leads { Lead, apart_from_first, best_case, days_by, days_together, is_choice, with_first }
+import ./leads { Lead, has_lead, leads_among }
 import ./place {
   Place, county_depth, door_depth, is_playable, level_below, matches_in, street_depth,
 }
@@ -86,34 +87,6 @@ pub fn Game.new(take country: Place, days_allowed: Size) -> Game {
     trail: [country],
     days_allowed,
   }
-}
-
-fn leads_among(parts: [Place], address: Address, forms: [Form]) -> List<Lead> {
-  // The part where a form's household lives is always one of its leads.
-  claim every at, part in parts {
-    every form, lost in forms {
-      if matches_in(part, lost) > 0 { has_lead(result, form, address + [at]) }
-    }
-  }
-
-  var leads = List<Lead>()
-  for at, part in parts {
-    for form in 0..forms.size {
-      invariant every done in 0..=at {
-        every earlier, lost in forms {
-          if (done < at or earlier < form) and matches_in(parts[done], lost) > 0 {
-            has_lead(leads, earlier, address + [done])
-          }
-        }
-      }
-
-      if forms[form].facts().all(fact => part.total(fact.query()) > 0) {
-        leads.push(Lead { form, address: address + [at] })
-      }
-    }
-  }
-
-  leads
 }
 
 pub fn Game.country(self) -> read Place { @trail[0] }

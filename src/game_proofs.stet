@@ -70,10 +70,6 @@ proof fn matches_above(game: Game, depth: Int, form: Form) {
   if depth < game.address.size { matches_above(game, depth + 1, form) }
 }
 
-spec fn has_lead(leads: [Lead], form: Int, address: [Size]) -> Bool {
-  any lead in leads { lead.form == form and lead.address == address }
-}
-
 // On every map that's been opened, the part with an undelivered form's household is a lead, or else
 // a place that's been paid for and opened in its turn.
 spec fn keeps_leads(country: Place, visited: [Address], leads: [Lead], days: [Size?]) -> Bool {
