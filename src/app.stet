@@ -2,9 +2,10 @@
 import ./address { Address }
 import ./chart { Chart }
 import ./deadline { ChosenDays }
-import ./game { Game, can_be_won }
+import ./game { Game }
 import ./household { Animal, Fact, Form, all_facts, usual_form }
 import ./place { Place, is_playable, is_whole_country, matches_in }
+import ./straight { can_be_won }
 
 // The ledger has a column for each of the form's facts, and a spare one for any other.
 pub type Column = Int where 0 <= it <= 3
@@ -39,7 +40,7 @@ pub type App {
   // There's one for each form.
   setups: List<Setup>,
 }
-  // Every game that's played meets the conditions under which `game.go_straight` wins.
+  // Every game that's played meets the conditions under which `straight.go_straight` wins.
   claim is_playable(@game.trail[0]) and can_be_won(@game.trail[0], @game.days_allowed)
   claim is_whole_country(@game.trail[0])
 

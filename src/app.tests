@@ -81,5 +81,5 @@ test "each next game goes by the days that were chosen, and not by those of the 
 test "asking for the fewest days never gives a game that can't be won" (number: u32, mode: Mode) {
   app = App(number, mode, 7)
   order: List<Size> = if mode is :plain { [0] } else { [2, 0, 1] }
-  expect game.go_straight(app.game.country(), app.game.days_allowed, order).is_won()
+  expect straight.go_straight(app.game.country(), app.game.days_allowed, order).is_won()
 }

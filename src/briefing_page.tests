@@ -5,6 +5,7 @@ import ./desk { Desk }
 import ./game
 import ./place { Place }
 import ./player { Player }
+import ./straight
 import ./true_card { true_plain_card, true_postbag_heading }
 
 // Whether the clerk delivers every form, if the count closes after these days.
@@ -94,7 +95,7 @@ test "what a briefing says of the days is true, and all of it shows in the small
 
   // Days that are just "too few" would have to be too few for anyone.
   forms = List.filled_by(country.forms.size, form => Size(form))
-  expect not (prose.contains(" too few.") and game.go_straight(country, days, forms).is_won())
+  expect not (prose.contains(" too few.") and straight.go_straight(country, days, forms).is_won())
   expect prose.contains(" {days} are too few for the clerk.") == not clerk_wins_in(country, days)
   expect prose.ends_with(if mode is :plain { " help you guess." } else { " has all three facts." })
 }

@@ -1,7 +1,8 @@
 // Who a form belongs to and where they live, which a report tells once the search is over.
 import ./address { Address }
-import ./game { Game, go_straight }
+import ./game { Game }
 import ./household { Household }
+import ./straight { go_straight }
 
 pub data Solution {
   household: Household,

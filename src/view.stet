@@ -9,6 +9,7 @@ import ./household { Animal }
 import ./place { matches_in }
 import ./report_page
 import ./search_page
+import ./straight
 
 const min_columns = 80
 const min_rows = 20
@@ -19,7 +20,7 @@ pub fn show(edit app: App) {
   claim if press never called { identical(app, old app) }
 
   // Nothing else can spend a day. The report replays the country, in a game of its own.
-  claim never uses game.Game.visit except [press, game.go_straight]
+  claim never uses game.Game.visit except [press, straight.go_straight]
 
   if ui.is_pressed(:char('q')) { ui.quit() }
   ui.with_size((columns, rows) => {
