@@ -11,7 +11,7 @@ import ./place {
   Place, county_depth, door_depth, is_playable, level_below, matches_in, street_depth,
 }
 
-part game_proofs, outlook_proofs
+part game_rules, game_terms, game_lemmas, outlook_lemmas
 
 pub type Outcome = searching | delivered | count_closed
 
@@ -69,11 +69,6 @@ pub type Game {
     (day is not none)
       == any paid in @visited { is_door_for(@trail[0], @trail[0].forms[form], paid) }
   }
-
-pub spec fn keeps_deliveries(before: Game, after: Game) -> Bool {
-  before.delivery_days.size == after.delivery_days.size
-    and every form, day in before.delivery_days { day is none or after.delivery_days[form] == day }
-}
 
 pub fn Game.new(take country: Place, days_allowed: Size) -> Game {
   claim result.trail == [country] and result.days_allowed == days_allowed

@@ -1,35 +1,6 @@
-// Why a warning about the days is never a false alarm. Each form has a true lead, so the best case
+// The lemmas for `no_warning_is_a_false_alarm`. Each form has a true lead, so the best case
 // is no more than those leads would take, and every win has to pay for all of that.
 part of game
-
-pub proof fn no_warning_is_a_false_alarm(now: Game, won: Game) {
-  require is_playable(now.trail[0]), are_distinct(now.trail[0].forms)
-
-  // `won` is any way that the search could go on from here, and deliver every form.
-  require won.trail[0] == now.trail[0], won.is_won()
-  require every paid in now.visited { won.visited.has(paid) }
-  claim if won.visited.size <= now.days_allowed { now.outlook() is not :too_few }
-  claim if won.visited.size < now.days_allowed { now.outlook() is :days_to_spare }
-
-  (route, forms) = (won.visited, now.undelivered())
-  choice = range_list(0, now.delivery_days.size).map(form => true_lead(now, route, form))
-  prove every form in forms {
-    choice[form] == true_lead(now, route, form) and has_lead(now.leads, form, choice[form])
-  } by {
-    has_true_lead(now, route, form)
-  }
-
-  prove is_choice(now.leads, forms, choice)
-  true_leads_take_their_days(now, route, forms, choice)
-  needed_days_are_new(now, route, forms)
-}
-
-// Each of these forms is still to be delivered, and is listed once.
-spec fn are_undelivered(game: Game, forms: [Size]) -> Bool {
-  forms.all_distinct(form => form) and every form in forms {
-    form < game.delivery_days.size and game.delivery_days[form] is none
-  }
-}
 
 spec fn is_winning(game: Game, route: [Address]) -> Bool {
   is_playable(game.trail[0])
