@@ -84,6 +84,8 @@ pub fn Game.new(take country: Place, days_allowed: Size) -> Game {
   }
 }
 
+// Running code uses these three, except partway through a move. Game's claims don't hold there, so
+// no method can be called, and it reads `@trail`. Claims do too, so as not to depend on these.
 pub fn Game.country(self) -> read Place { @trail[0] }
 
 pub fn Game.forms(self) -> [Form] { @trail[0].forms }
@@ -181,6 +183,8 @@ pub fn Game.visit(edit self, part: Size) {
   if @outcome() is not :searching { return }
   proof trail_is_at_its_address(self, @address.size)
   is_new = not @has_visited(part)
+
+  // The move begins here, so from now on it reads fields and calls no method of Game's.
   if is_new {
     next = @address + [part]
     @leads.retain(lead => lead.address != next)
@@ -217,7 +221,7 @@ pub fn Game.zoom_out(edit self) {
   if @outcome() is not :searching or @address.is_empty() { return }
   _ = @address.pop()
   _ = @trail.pop()
-  @parts = @trail[@address.size].parts()
+  @parts = @trail[@address.size].parts()  // It can't call `here` until the parts are right again.
 }
 
 // The part that a form's household lives in, if it's in this place at all.

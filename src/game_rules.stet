@@ -1,5 +1,5 @@
 // The rules that README.md relies on, and that no one function can claim, since they compare two
-// searches or two places. The others are claims in game.stet.
+// searches or two places. The others are claims beside the code that keeps them.
 part of game
 
 // Two searches of one country see the same at the same address, however each of them got there.

@@ -98,7 +98,9 @@ fn press(edit app: App, key: Key) {
   claim if is_visit and is_searching {
     target = before.parts[old app.selected]
     every form, day in before.delivery_days {
-      if day is none and target.level is :door and matches_in(target, before.forms()[form]) > 0 {
+      if day is none
+          and target.level is :door
+          and matches_in(target, before.trail[0].forms[form]) > 0 {
         app.game.delivery_days[form] == app.game.visited.size
       } else {
         app.game.delivery_days[form] == day
