@@ -6,4 +6,4 @@ limits src/main.stet
 
   // The clerk is lent a desk, and has no other way to learn about a country.
   only src/deadline may use src/desk.Desk.new, src/desk.Desk.into_game
-  only src/app may use src/place.country, src/place.postbag_country
+  only src/app may use src/place.plain_country, src/place.postbag_country

@@ -1,5 +1,5 @@
-import ./app { Mode }
 import ./household { Form, Query, everyone, usual_form }
+import ./mode { Mode }
 import ./player { Player, down, tab }
 
 // This works each figure out afresh, as a share among some households over a share among all.

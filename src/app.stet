@@ -4,6 +4,7 @@ import ./chart { Chart }
 import ./deadline { ChosenDays }
 import ./game { Game }
 import ./household { Animal, Fact, Form, all_facts, usual_form }
+import ./mode { Mode }
 import ./place { Place, is_playable, is_whole_country, matches_in }
 import ./straight { can_be_won }
 
@@ -15,16 +16,13 @@ pub const spare_column: Column = 3
 // How the player has set up the ledger for one form. `column` tints the map.
 data Setup { column: Column = 0, spare_fact: Fact = :household }
 
-// A plain game has one form, and a postbag has three.
-pub type Mode = plain | postbag
-
 // The almanac holds the animal that's highlighted.
 pub type Page = briefing | search | almanac(Animal) | report
 
 pub type App {
   pub page: Page = :briefing,
   pub readonly mode: Mode,
-  pub readonly country_number: u32,
+  pub readonly game_number: u32,
   // What the player asked for, which is kept for the next game even if this one has to allow more.
   pub readonly chosen_days: ChosenDays?,
   pub readonly game: Game,
@@ -55,19 +53,19 @@ pub type App {
   // Enter always has a place or a door to act on, unless nobody lives here.
   claim @selected < @game.parts.size or (@game.parts.is_empty() and @selected == 0)
 
-pub fn App.new(country_number: u32, mode: Mode = :plain, chosen_days: ChosenDays? = none) -> App {
+pub fn App.new(game_number: u32, mode: Mode = :plain, chosen_days: ChosenDays? = none) -> App {
   claim result.game.visited.is_empty() and result.game.days_allowed >= result.clerks_days
   claim result.page is :briefing and result.game.delivery_days.all(day => day is none)
   claim result.mode == mode and result.in_hand == 0 and result.game.trail[0].forms[0] == usual_form
   claim result.game.trail[0].forms.size == if mode is :plain { 1 } else { 3 }
 
   // The country follows from the number and the mode, whatever days were chosen.
-  claim result.country_number == country_number and result.chosen_days == chosen_days
+  claim result.game_number == game_number and result.chosen_days == chosen_days
   claim result.game.trail[0]
     == if mode is :plain {
-      place.country(country_number)
+      place.plain_country(game_number)
     } else {
-      place.postbag_country(country_number)
+      place.postbag_country(game_number)
     }
 
   // The clerk has delivered every form in this very country, and the days follow from that search.
@@ -81,14 +79,14 @@ pub fn App.new(country_number: u32, mode: Mode = :plain, chosen_days: ChosenDays
     }
 
   country = match mode {
-    :plain => place.country(country_number)
-    :postbag => place.postbag_country(country_number)
+    :plain => place.plain_country(game_number)
+    :postbag => place.postbag_country(game_number)
   }
 
   clerks_days = deadline.clerks_days(country)
-  game = Game(country, deadline.days_to_allow(country, clerks_days, chosen_days))
+  game = Game(country, deadline.days_to_allow(mode, clerks_days, chosen_days))
   setups = List.filled(country.forms.size, Setup {})
-  App { mode, country_number, chosen_days, chart: chart_of(game), game, clerks_days, setups }
+  App { mode, game_number, chosen_days, chart: chart_of(game), game, clerks_days, setups }
 }
 
 // A place's shape follows from its address, so it's the same on every visit.
@@ -208,5 +206,5 @@ pub fn App.zoom_out(edit self) {
   (@selected, @chart) = (left, chart_of(@game))
 }
 
-// After the last country comes the first.
-pub fn App.next_country(edit self) { self = App(@country_number +% 1, @mode, @chosen_days) }
+// After the last number comes the first.
+pub fn App.next_game(edit self) { self = App(@game_number +% 1, @mode, @chosen_days) }

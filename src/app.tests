@@ -74,7 +74,7 @@ test "each next game goes by the days that were chosen, and not by those of the 
   var app = App(2026, :plain, chosen_days)
   for days in deadlines {
     expect app.game.days_allowed == days
-    app.next_country()
+    app.next_game()
   }
 }
 

@@ -1,8 +1,8 @@
-import ./app { Mode }
 import ./clerk
 import ./deadline { ChosenDays }
 import ./desk { Desk }
 import ./game
+import ./mode { Mode }
 import ./place { Place }
 import ./player { Player }
 import ./straight

@@ -58,7 +58,7 @@ pub fn filled_in(app: App, solutions: [Solution]) -> Frame {
 
 fn plain_card(app: App, animal: Str, address: [Text]) -> Frame {
   var card = blank_card(app, plain_columns, 17, heading_row: 1)
-  card.put(2, 2, "Country no. {app.country_number}", printed)
+  card.put(2, 2, "Country no. {app.game_number}", printed)
   card.put(2, 3, "─".repeat(plain_columns - 4), printed)
 
   form = app.form()
@@ -74,7 +74,7 @@ fn plain_card(app: App, animal: Str, address: [Text]) -> Frame {
 
 fn postbag_card(app: App, rows: Size) -> Frame {
   var card = blank_card(app, postbag_columns, rows, heading_row: 0)
-  put_right(edit card, postbag_columns - 2, 0, "Postbag no. {app.country_number}", printed)
+  put_right(edit card, postbag_columns - 2, 0, "Postbag no. {app.game_number}", printed)
   card
 }
 

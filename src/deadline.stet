@@ -3,12 +3,10 @@
 import ./clerk
 import ./desk { Desk }
 import ./game { Game }
+import ./mode { Mode }
 import ./place { Place, is_playable }
 
-pub const usual_days = 11
-pub const postbag_days = 24
-
-// What a player may ask for in place of those.
+// What a player may ask for in place of the usual days.
 pub type ChosenDays = Int where 7 <= it <= 99
 
 // A clerk that ran out of days couldn't say how many more were needed.
@@ -32,7 +30,7 @@ pub fn clerks_days(country: Place) -> Size { clerks_game(country).visited.size }
 
 // Returns the usual days, or one more than the clerk needs if the totals are that misleading. A
 // player's choice takes the place of both, and gives way only if it's too few for the clerk.
-pub fn days_to_allow(country: Place, days_needed: Size, chosen_days: ChosenDays? = none) -> Size {
+pub fn days_to_allow(mode: Mode, days_needed: Size, chosen_days: ChosenDays? = none) -> Size {
   if chosen_days is some(days) { return max(days, days_needed) }
-  max(if country.forms.size == 1 { usual_days } else { postbag_days }, days_needed + 1)
+  max(mode.usual_days, days_needed + 1)
 }

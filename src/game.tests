@@ -6,13 +6,13 @@ fn wrong(game: Game) -> Size { (right(game) + 1) % game.parts.size }
 
 // Returns a game that has gone straight to the lost household's street.
 fn on_the_street(seed: Int, days: Size) -> Game {
-  var game = Game(place.country(seed), days)
+  var game = Game(place.plain_country(seed), days)
   for _ in 0..6 { game.visit(right(game)) }
   game
 }
 
 test "a zoom costs a day, and going back or going in again is free" {
-  var game = Game(place.country(1), 10)
+  var game = Game(place.plain_country(1), 10)
   province = game.parts[2]
   game.visit(2)
   expect game.here() == province and game.days_left() == 9
@@ -53,7 +53,7 @@ type Turn = Size where it < 3
 type Step = into(Turn) | out
 
 test "a place is the same whatever was explored before it" (seed: Int, steps: [Step]) {
-  var wanderer = Game(place.country(seed), 1_000)
+  var wanderer = Game(place.plain_country(seed), 1_000)
   for step in steps.first_items(40) {
     match step {
       :into(turn) => if turn < wanderer.parts.size { wanderer.visit(turn) }
@@ -61,7 +61,7 @@ test "a place is the same whatever was explored before it" (seed: Int, steps: [S
     }
   }
 
-  var direct = Game(place.country(seed), 1_000)
+  var direct = Game(place.plain_country(seed), 1_000)
   for part in wanderer.address { direct.visit(part) }
   expect direct.trail == wanderer.trail and direct.parts == wanderer.parts
 }
@@ -127,7 +127,7 @@ test "a door and a parish leave a day to spare of 6 and none of 5, and 4 are too
 }
 
 test "the best case starts at 7 days in a plain game, and 11 in a postbag" (seed: Int) {
-  (country, days) = each((place.country(seed), 7), (place.postbag_country(seed), 11))
+  (country, days) = each((place.plain_country(seed), 7), (place.postbag_country(seed), 11))
   expect Game(country, days + 1).outlook() is :days_to_spare
   expect Game(country, days).outlook() is :none_to_spare
   expect Game(country, days - 1).outlook() is :too_few

@@ -87,7 +87,7 @@ test "a place that's in pieces has a true map" {
 // Labels have the least room here.
 test "every label is true in the smallest window" {
   set_time_limit(120s)
-  var player = Player(u32(each(0..20)), (80, 20)), rng = random.new(player.app.country_number)
+  var player = Player(u32(each(0..20)), (80, 20)), rng = random.new(player.app.game_number)
   for _ in 0..5 {
     screen = player.sees(player.keys_to(rng.below(7)) + "\r")
     expect_true_labels(player.app, screen, screen.picture())

@@ -53,8 +53,7 @@ table spread_among(level: Level) -> settlement.Spread {
 // `forms` are those that were lost in the whole country, wherever their households live.
 pub data Place { name: Text, level: Level, seed: u64, census: Census, forms: List<Form> }
 
-// The country of a plain game.
-pub fn country(seed: Int) -> Place {
+pub fn plain_country(seed: Int) -> Place {
   claim result.forms == [usual_form] and is_whole_country(result)
 
   var rng = random.new(seed)

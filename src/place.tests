@@ -7,7 +7,7 @@ fn each_door(place: Place, visit: fn(Place)) {
 }
 
 test "totals add up at every zoom, wherever one goes" (seed: Int, turns: [u8; 7], query: Query) {
-  var place = country(seed)
+  var place = plain_country(seed)
   for turn in turns {
     parts = place.parts()
     for asked in all_facts.map(fact => fact.query()) + [everyone, usual_form.query(), query] {
@@ -23,7 +23,7 @@ test "totals add up at every zoom, wherever one goes" (seed: Int, turns: [u8; 7]
 
 test "knocking on every door of a country finds everyone once, and one match" {
   set_time_limit(120s)
-  whole = country(2027)
+  whole = plain_country(2027)
   var doors = 0, matches = 0, beekeepers = 0
   each_door(whole, door => {
     household = door.census.groups[0].household
@@ -39,12 +39,13 @@ test "knocking on every door of a country finds everyone once, and one match" {
 }
 
 test "a seed always gives the same country, and another gives another" {
-  expect country(1).parts() == country(1).parts() and country(1).parts() != country(2).parts()
+  expect plain_country(1).parts() == plain_country(1).parts()
+    and plain_country(1).parts() != plain_country(2).parts()
 }
 
 test "no part has the name of the place that contains it" {
   for seed in 0..20 {
-    for county in country(seed).parts()[0].parts() {
+    for county in plain_country(seed).parts()[0].parts() {
       for district in county.parts() {
         expect district.name != county.name
         expect district.parts().all(parish => parish.name != district.name)
@@ -61,12 +62,12 @@ fn street_sizes(place: Place) -> List<Size> {
 // This country once had 15 empty streets, and one of 84 doors.
 test "streets are neither empty nor endless" {
   set_time_limit(120s)
-  expect street_sizes(country(0)).all(size => 1 <= size <= 60)
+  expect street_sizes(plain_country(0)).all(size => 1 <= size <= 60)
 }
 
 // In this ward of country 24852, all but one of the households kept bees.
 test "the lost household's ward has no empty street" {
-  var ward = country(24852)
+  var ward = plain_country(24852)
   for part in [6, 1, 5, 1, 1] { ward = ward.parts()[part] }
   expect ward.total(usual_form.query()) == 1 and street_sizes(ward).all(size => size >= 10)
 }

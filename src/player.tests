@@ -2,8 +2,9 @@
 import random
 import extra/term_ui as ui
 import extra/tui { Frame }
-import ./app { App, Mode }
+import ./app { App }
 import ./deadline { ChosenDays }
+import ./mode { Mode }
 import ./screen { Screen }
 import ./view
 
@@ -17,12 +18,12 @@ pub data Player { app: App, session: ui.Session }
 
 // Returns a player who is past the briefing.
 pub fn Player.new(
-  country_number: u32 = 1,
+  game_number: u32 = 1,
   size: (Int, Int) = (80, 24),
   mode: Mode = :plain,
   days: ChosenDays? = none,
 ) -> Player {
-  var app = App(country_number, mode, days)
+  var app = App(game_number, mode, days)
   app.page = :search
   Player { app, session: ui.Session.new(size) }
 }
@@ -81,7 +82,7 @@ pub fn Player.wastes_days_until(edit self, left: Size) {
 // screen. It takes the right turn `right_turns` times and then any turn. It makes two detours and
 // knocks on two wrong doors, which leaves a day.
 pub fn Player.tours(edit self, right_turns: Size, look: fn(App, Screen)) {
-  var rng = random.new(@app.country_number)
+  var rng = random.new(@app.game_number)
   detours = [rng.below(3), 3 + rng.below(3)]
   for depth in 0..8 {
     right_part = @app.game.right_part(0)

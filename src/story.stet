@@ -1,6 +1,6 @@
 // The layout of a briefing or a report: a title, the census card, and some paragraphs.
 import extra/tui { Frame }
-import ./app { Mode }
+import ./mode { Mode }
 import ./paint { Rgb, ink }
 
 // The width of the sheet, which leaves a margin in the smallest window.

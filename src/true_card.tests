@@ -20,7 +20,7 @@ pub fn true_plain_card(app: App) -> List<Text> {
   (names, animal) = look_up(app.game.country(), usual_form)
   [
     "CENSUS OF {app.game.country().name.upper_ascii()}",
-    "Country no. {app.country_number}",
+    "Country no. {app.game_number}",
     "Trade a beekeeper",
     "Family three children",
     "Home a houseboat",
@@ -34,7 +34,7 @@ pub fn true_plain_card(app: App) -> List<Text> {
 }
 
 pub fn true_postbag_heading(app: App) -> Text {
-  "CENSUS OF {app.game.country().name.upper_ascii()} Postbag no. {app.country_number}"
+  "CENSUS OF {app.game.country().name.upper_ascii()} Postbag no. {app.game_number}"
 }
 
 // A postbag's card, once it's filled in. `days` has each form's day of delivery.

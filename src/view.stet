@@ -136,13 +136,12 @@ fn press(edit app: App, key: Key) {
   }
 
   // The next game has the next number, and no key changes the days that were chosen.
-  claim app.country_number
-    == if is_new_game { old app.country_number +% 1 } else { old app.country_number }
+  claim app.game_number == if is_new_game { old app.game_number +% 1 } else { old app.game_number }
   claim app.chosen_days == old app.chosen_days
 
   match app.page {
     :briefing => press_in_briefing(edit app, usual_key(key))
-    :report => if key is :char('n') { app.next_country() }
+    :report => if key is :char('n') { app.next_game() }
     :search => press_in_search(edit app, usual_key(key))
     :almanac(selected) => press_in_almanac(edit app, selected, usual_key(key))
   }

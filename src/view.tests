@@ -237,7 +237,7 @@ test "n does nothing during a search, and follows the last country with the firs
   var player = Player(u32.max_value())
   _ = player.types("n")
   for _ in 0..7 { _ = player.goes_right() }
-  expect player.app.country_number == u32.max_value()
+  expect player.app.game_number == u32.max_value()
   expect player.types("n").contains("Country no. 0")
 }
 
