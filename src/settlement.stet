@@ -22,12 +22,12 @@ pub table may_go(spread: Spread, is_same_part: Bool) -> Bool {
   _         | _     => true
 }
 
-// Bees need meadows and houseboats need water. A part that has both is a lead. Each other form's
-// trade and home have grounds of their own, which go by the same names.
-table Ground | has_meadows: Bool | has_water: Bool {
+// Whether a part suits a form's trade and its home, as meadows suit bees and water suits
+// houseboats. A part that suits both is a lead.
+table Ground | suits_trade: Bool | suits_home: Bool {
   both       | true              | true
-  meadows    | true              | false
-  water      | false             | true
+  trade_only | true              | false
+  home_only  | false             | true
   neither    | false             | false
 }
 
@@ -94,26 +94,34 @@ pub fn weights(census: Census, forms: [Form], spread: Spread, edit rng: Rng) -> 
 // On the right trail there are always several leads to choose from. Off it there are few, so that
 // a wrong turn soon shows itself.
 fn invent_grounds(census: Census, form: Form, edit rng: Rng) -> List<Ground> {
-  // Without bees or without boats there's nothing to keep apart. Crowding the rest into half of the
-  // parts at every zoom would end in wards where everyone keeps bees, and half the streets are
-  // empty.
-  meadows = parts_filled_by(census, Query { trade: form.trade })
-  water = parts_filled_by(census, Query { home: form.home })
-  if meadows == 0 or water == 0 { return List.filled(part_count, Ground.both) }
+  // If nobody has the trade, or nobody the home, there's nothing to keep apart. Crowding the rest
+  // into half of the parts at every zoom would end in wards where everyone has one trade, and half
+  // the streets are empty.
+  trade_parts = parts_filled_by(census, Query { trade: form.trade })
+  home_parts = parts_filled_by(census, Query { home: form.home })
+  if trade_parts == 0 or home_parts == 0 { return List.filled(part_count, Ground.both) }
 
   is_on_trail = census.total(form.query()) > 0
   lead_counts: List<Int> = if is_on_trail { [3, 3, 4] } else { [0, 0, 0, 0, 1] }
-  lead_count = max(lead_counts[rng.below(lead_counts.size)], meadows + water - part_count)
-  others: [Ground; 7] = [:meadows, :water, :meadows, :water, :neither, :meadows, :water]
+  lead_count = max(lead_counts[rng.below(lead_counts.size)], trade_parts + home_parts - part_count)
+  others: [Ground; 7] = [
+    :trade_only,
+    :home_only,
+    :trade_only,
+    :home_only,
+    :neither,
+    :trade_only,
+    :home_only,
+  ]
   var grounds = List.filled(lead_count, Ground.both) + others[..part_count - lead_count]
 
-  // Where bees or boats are too common for that mix, or together leave no part for `neither`, they
-  // get the room that they need.
-  if grounds.count(ground => ground.has_meadows) < meadows
-      or grounds.count(ground => ground.has_water) < water
-      or meadows + water >= part_count {
+  // Where the trade or the home is too common for that mix, or together they leave no part for
+  // `neither`, they get the room that they need.
+  if grounds.count(ground => ground.suits_trade) < trade_parts
+      or grounds.count(ground => ground.suits_home) < home_parts
+      or trade_parts + home_parts >= part_count {
     for at in lead_count..part_count {
-      grounds[at] = if at < meadows { :meadows } else { :water }
+      grounds[at] = if at < trade_parts { :trade_only } else { :home_only }
     }
   }
 
@@ -147,8 +155,8 @@ fn invent_pull(fact: Fact, forms: [Form], edit rng: Rng) -> F64 {
 
 fn Character.pull_on(self, household: Household, forms: [Form]) -> F64 {
   for at, form in forms {
-    if household.trade == form.trade and not @grounds[at].has_meadows { return 0.0 }
-    if household.home == form.home and not @grounds[at].has_water { return 0.0 }
+    if household.trade == form.trade and not @grounds[at].suits_trade { return 0.0 }
+    if household.home == form.home and not @grounds[at].suits_home { return 0.0 }
   }
 
   @trades[Int(household.trade)] * @children[Int(household.children)] * @homes[Int(household.home)]
@@ -239,9 +247,8 @@ fn chance_of(part: Size, rows: [List<Size>?]) -> F64 {
   chance
 }
 
-// The other beekeepers on houseboats go wherever the lost household does, and so do the kin of each
-// other form's. On their own, each would lay a false trail that couldn't be told from the true one
-// until its last day.
+// The others with a form's trade and home go wherever its household does. On their own, each would
+// lay a false trail that couldn't be told from the true one until its last day.
 fn keep_neighbors_together(
   edit rows: [List<Size>],
   census: Census,
