@@ -3,12 +3,13 @@ import extra/tui { Frame, Style }
 import ./almanac
 import ./app { App }
 import ./household { Animal }
+import ./layout
 import ./paint { gray, hue, ink, night, paper, run }
 
 const heading_row = 5
 
 pub fn draw(app: App, selected: Animal, columns: Size, rows: Size) -> Frame {
-  var sheet = paint.blank(76, paint.sheet_rows)
+  var sheet = layout.blank(76, layout.sheet_rows)
   form = if app.mode is :plain { "the form" } else { "form {app.in_hand + 1}" }
   sheet.put(
     0,
@@ -38,7 +39,7 @@ pub fn draw(app: App, selected: Animal, columns: Size, rows: Size) -> Frame {
     ("q", "quit"),
   ]
   if app.mode is :postbag { keys.insert(2, ("Tab", "next form")) }
-  paint.page_with(sheet, columns, rows, keys)
+  layout.page_with(sheet, columns, rows, keys)
 }
 
 fn left_of(column: Int) -> Int { 13 + 21 * column }

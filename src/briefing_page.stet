@@ -3,6 +3,7 @@ import extra/tui { Frame }
 import ./app { App }
 import ./card
 import ./household { everyone }
+import ./layout
 import ./paint { paper }
 import ./story
 
@@ -15,7 +16,7 @@ pub fn draw(app: App, columns: Size, rows: Size) -> Frame {
   }
 
   sheet = story.draw(app.mode, title, paper, card.smudged(app), paragraphs)
-  paint.page_with(sheet, columns, rows, [
+  layout.page_with(sheet, columns, rows, [
     ("Enter", "go to the map"),
     ("a", "almanac"),
     ("q", "quit"),

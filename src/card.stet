@@ -2,7 +2,8 @@
 // one with its form, and a postbag's a wide one with all three.
 import extra/tui { Frame }
 import ./app { App }
-import ./paint { gray, ink, night, paper, put_right }
+import ./layout { put_right }
+import ./paint { gray, ink, night, paper }
 import ./solution { Solution }
 import ./story
 

@@ -2,7 +2,8 @@
 import extra/tui { Frame, Style }
 import ./app { App }
 import ./household { Fact }
-import ./paint { gray, hue, ink, night, paper, put_right }
+import ./layout { put_right }
+import ./paint { gray, hue, ink, night, paper }
 import ./place { level_below }
 
 // The headings and their rule, and then a rule and the sum.
@@ -24,7 +25,7 @@ fn listing(part_count: Size, selected: Size, rows: Size) -> Listing {
 }
 
 pub fn draw(app: App, columns: Size, rows: Size) -> Frame {
-  var frame = paint.blank(columns, rows)
+  var frame = layout.blank(columns, rows)
   listed = listing(app.game.parts.size, app.selected, rows - fixed_rows)
   draw_names(edit frame, app, listed)
 

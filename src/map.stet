@@ -3,31 +3,18 @@ import vectors { vec2 }
 import extra/tui { Frame, Style }
 import ./app { App }
 import ./chart { Cell }
-import ./paint { Rgb, gray, hue, ink, paper, rgb, run }
+import ./layout
+import ./paint { Rgb, black, gray, hue, ink, paper, rgb, run, shade, untinted, writing_on }
 
 const sea = rgb(20, 34, 56)
 const beyond = rgb(32, 34, 40)
-const border = rgb(6, 6, 8)
-
-// A place with none of a fact is gray, so that it can't be mistaken for one with a few.
-const untinted = rgb(62, 64, 70)
-
-// The shade for a total, beside the largest on the map.
-pub fn shade(total: Size, largest: Size, tint: Rgb) -> Rgb {
-  if total == 0 { untinted } else { tint.deepened().toward(tint, 100 * total / largest) }
-}
-
-// Dark writing on a light shade, and light on a dark one.
-pub fn writing_on(background: Rgb) -> Style {
-  is_light = 3 * Int(background.red) + 6 * Int(background.green) + background.blue > 1_250
-  ink(if is_light { border } else { paper }, background: background)
-}
+const border = black
 
 // Each of the terminal's cells shows two pixels, one above the other.
 data Pixel { color: Rgb, is_line: Bool = false }
 
 pub fn draw(app: App, columns: Size, rows: Size) -> Frame {
-  var frame = paint.blank(columns, rows)
+  var frame = layout.blank(columns, rows)
   totals = app.tinted_totals()
   largest = totals.max() else panic("only a street can have no parts")
   shades = totals.map(total => shade(total, largest, hue(app.column())))
@@ -156,7 +143,7 @@ fn draw_label(edit frame: Frame, label: Label, style: Style) {
 
 // Says what the tint stands for, in one row.
 pub fn legend(app: App, columns: Size) -> Frame {
-  var frame = paint.blank(columns, 1)
+  var frame = layout.blank(columns, 1)
   tint = hue(app.column())
   steps = List.filled_by(5, step => run("█", shade(step + 1, 5, tint)))
   labels = [

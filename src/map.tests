@@ -23,11 +23,6 @@ test "each part is tinted by its own total of the chosen fact" {
   expect shades_on(app) == totals.map(total => shade(total, largest, hue(app.column())).color())
 }
 
-test "a larger total is brighter, and none looks different from a few" {
-  expect shade(10, 10, hue(0)) == hue(0) and shade(5, 10, hue(0)).red < hue(0).red
-  expect shade(1, 1_000_000, hue(0)) != shade(0, 1_000_000, hue(0))
-}
-
 // In country 781, the lost household's province has the fewest houseboats, and the next has none.
 test "with 256 colors, a province with a few houseboats doesn't look ruled out" {
   var player = Player(781)

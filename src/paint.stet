@@ -1,11 +1,12 @@
-// The game's colors, and small helpers for drawing with them.
-import extra/tui { Color, Frame, Run, Style }
+// The game's colors, the shades that stand for totals, and styles of text in them.
+import extra/tui { Color, Run, Style }
 import ./app { Column }
 
 pub data Rgb { red: u8, green: u8, blue: u8 }
 
 pub fn rgb(red: u8, green: u8, blue: u8) -> Rgb { Rgb { red, green, blue } }
 
+pub const black = rgb(6, 6, 8)
 pub const night = rgb(18, 20, 26)
 pub const paper = rgb(236, 230, 214)
 pub const gray = rgb(140, 144, 152)
@@ -32,7 +33,7 @@ pub fn Rgb.toward(self, other: Rgb, percent: Int) -> Rgb {
 
 // Returns a hue at its darkest, with all of the gray taken out. One that was only dimmed would be
 // rounded to a gray on a terminal with 256 colors.
-pub fn Rgb.deepened(self) -> Rgb {
+fn Rgb.deepened(self) -> Rgb {
   require @red != @green or @green != @blue
 
   (low, high) = (min(@red, min(@green, @blue)), max(@red, max(@green, @blue)))
@@ -51,43 +52,16 @@ pub fn run(text: Str, color: Rgb, bold: Bool = false) -> Run {
   Run { text, style: ink(color, bold) }
 }
 
-pub fn blank(columns: Size, rows: Size) -> Frame {
-  var frame = Frame.new((columns, rows))
-  for row in 0..rows { frame.put(0, row, " ".repeat(columns), ink(paper)) }
-  frame
+// A place with none of a fact is gray, so that it can't be mistaken for one with a few.
+pub const untinted = rgb(62, 64, 70)
+
+// The shade for a total, beside the largest on the map.
+pub fn shade(total: Size, largest: Size, tint: Rgb) -> Rgb {
+  if total == 0 { untinted } else { tint.deepened().toward(tint, 100 * total / largest) }
 }
 
-// Writes text that ends just before column `end`.
-pub fn put_right(edit frame: Frame, end: Int, row: Int, text: Str, style: Style) {
-  frame.put(end - text.char_count(), row, text, style)
-}
-
-// Wraps paragraphs at the frame's right edge, with a blank row after each.
-pub fn put_paragraphs(edit frame: Frame, left: Size, top: Size, paragraphs: [Text]) {
-  var row = top
-  for paragraph in paragraphs {
-    for line in tui.wrap([run(paragraph, paper)], frame.columns - left) {
-      frame.put_row(left, row, line)
-      row += 1
-    }
-
-    row += 1
-  }
-}
-
-// Lists keys and what they do on the bottom row.
-pub fn put_keys(edit frame: Frame, keys: [(Str, Str)]) {
-  runs = keys.flat_map(((key, action)) => [run(key, paper, bold: true), run(" {action}  ", gray)])
-  frame.put_row(1, frame.rows - 1, runs)
-}
-
-// The height of a page of text, which with its keys fits in the smallest window.
-pub const sheet_rows = 18
-
-// Returns a page with `sheet` in the middle, and the keys at the bottom.
-pub fn page_with(sheet: Frame, columns: Size, rows: Size, keys: [(Str, Str)]) -> Frame {
-  var frame = blank(columns, rows)
-  frame.put_frame((columns - sheet.columns) / 2, (rows - sheet.rows) / 2, sheet)
-  put_keys(edit frame, keys)
-  frame
+// Dark writing on a light shade, and light on a dark one.
+pub fn writing_on(background: Rgb) -> Style {
+  is_light = 3 * Int(background.red) + 6 * Int(background.green) + background.blue > 1_250
+  ink(if is_light { black } else { paper }, background: background)
 }

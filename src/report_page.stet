@@ -2,6 +2,7 @@
 import extra/tui { Frame }
 import ./app { App }
 import ./card
+import ./layout
 import ./paint { alarm, hue }
 import ./place { Level }
 import ./solution { Solution }
@@ -27,7 +28,7 @@ pub fn draw(app: App, columns: Size, rows: Size) -> Frame {
   }
 
   sheet = story.draw(app.mode, title, color, card.filled_in(app, solutions), paragraphs)
-  paint.page_with(sheet, columns, rows, [("n", next), ("q", "quit")])
+  layout.page_with(sheet, columns, rows, [("n", next), ("q", "quit")])
 }
 
 fn plain_ending(app: App, solution: Solution) -> List<Text> {

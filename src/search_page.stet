@@ -2,10 +2,11 @@
 import extra/tui { Frame, Run }
 import ./app { App }
 import ./household { Form, everyone }
+import ./layout { put_right }
 import ./ledger
 import ./map
 import ./street
-import ./paint { alarm, gray, hue, ink, paper, put_right, run }
+import ./paint { alarm, gray, hue, ink, paper, run }
 
 const header_rows = 2
 const footer_rows = 2
@@ -18,7 +19,7 @@ const max_ledger_columns = 62
 const delivered_green = hue(3)
 
 pub fn draw(app: App, columns: Size, rows: Size) -> Frame {
-  var frame = paint.blank(columns, rows)
+  var frame = layout.blank(columns, rows)
   draw_form(edit frame, app.form())
   draw_days(edit frame, app)
   if app.mode is :postbag {
@@ -31,7 +32,7 @@ pub fn draw(app: App, columns: Size, rows: Size) -> Frame {
   draw_body(edit frame, app)
 
   frame.put_row(1, rows - 2, [status(app)])
-  paint.put_keys(edit frame, [
+  layout.put_keys(edit frame, [
     ("↑↓", "place"),
     ("←→", "tint"),
     ("f", "fact"),

@@ -1,5 +1,6 @@
 // The layout of a briefing or a report: a title, the census card, and some paragraphs.
 import extra/tui { Frame }
+import ./layout
 import ./mode { Mode }
 import ./paint { Rgb, ink }
 
@@ -13,9 +14,9 @@ pub fn draw(mode: Mode, title: Str, color: Rgb, card: Frame, paragraphs: [Text])
     :postbag => (2, 0, 3 + card.rows)
   }
 
-  var sheet = paint.blank(columns, paint.sheet_rows)
+  var sheet = layout.blank(columns, layout.sheet_rows)
   sheet.put(prose_column, 0, title, ink(color, bold: true))
   sheet.put_frame(0, card_row, card)
-  paint.put_paragraphs(edit sheet, prose_column, prose_row, paragraphs)
+  layout.put_paragraphs(edit sheet, prose_column, prose_row, paragraphs)
   sheet
 }

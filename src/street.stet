@@ -1,8 +1,8 @@
 // The map of a street: a little house for each door, lit if it has the chosen fact.
 import extra/tui { Frame, Style }
 import ./app { App }
-import ./map
-import ./paint { hue, ink, night, paper }
+import ./layout
+import ./paint { hue, ink, night, paper, shade, writing_on }
 
 // The room for one house, with the gaps beside and below it.
 const plot_columns = 5
@@ -10,7 +10,7 @@ const plot_rows = 3
 
 // The numbers run down the page as they do in the ledger. A long street is shown a page at a time.
 pub fn draw(app: App, columns: Size, rows: Size) -> Frame {
-  var frame = paint.blank(columns, rows)
+  var frame = layout.blank(columns, rows)
   per_column = rows / plot_rows
   per_page = per_column * (columns / plot_columns)
   first = app.selected / per_page * per_page
@@ -27,17 +27,13 @@ pub fn draw(app: App, columns: Size, rows: Size) -> Frame {
 
 fn draw_house(edit frame: Frame, app: App, door: Size, total: Size, corner: (Int, Int)) {
   (column, row) = corner
-  walls = map.shade(total, 1, hue(app.column()))
+  walls = shade(total, 1, hue(app.column()))
   number = "{door + 1}".pad_start(3) + if app.game.has_visited(door) { "✓" } else { " " }
   if door == app.selected {
     frame.put(column, row, "▟██▙", ink(paper))
-    frame.put(column, row + 1, number, Style {
-      ..map.writing_on(walls),
-      bold: true,
-      underline: true,
-    })
+    frame.put(column, row + 1, number, Style { ..writing_on(walls), bold: true, underline: true })
   } else {
     frame.put(column, row, "▟██▙", ink(walls.toward(night, 35)))
-    frame.put(column, row + 1, number, map.writing_on(walls))
+    frame.put(column, row + 1, number, writing_on(walls))
   }
 }

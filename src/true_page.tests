@@ -6,8 +6,7 @@ import ./address { Address }
 import ./app { App }
 import ./best_case_model { try_every_choice }
 import ./household { Animal, Children, Fact, Form, Home, Query, Trade, everyone }
-import ./map
-import ./paint { alarm, hue, paper }
+import ./paint { alarm, hue, paper, shade }
 import ./place { Place }
 import ./screen { Ledger, Picture, Screen, Word, joined }
 
@@ -197,7 +196,7 @@ fn tinted_totals_of(app: App) -> List<Size> {
 
 fn shades_of(app: App) -> List<Color> {
   totals = tinted_totals_of(app)
-  totals.map(total => map.shade(total, totals.max() else 0, hue(app.column())).color())
+  totals.map(total => shade(total, totals.max() else 0, hue(app.column())).color())
 }
 
 // The part whose shape is under a pixel. A cell has two pixels, one above the other.
@@ -273,7 +272,7 @@ fn expect_true_street(app: App, screen: Screen, picture: Picture) {
   totals = tinted_totals_of(app)
   for at, house in houses {
     door = doors[at]
-    walls = if totals[door] == 1 { hue(app.column()) } else { map.shade(0, 1, paper) }
+    walls = if totals[door] == 1 { hue(app.column()) } else { shade(0, 1, paper) }
     roof = if door == app.selected { paper } else { walls.toward(paint.night, 35) }
     expect house.style.background == walls.color()
     expect screen.cells[house.row - 1][house.start].style.color == roof.color()
