@@ -12,12 +12,17 @@ pub const paper = rgb(236, 230, 214)
 pub const gray = rgb(140, 144, 152)
 pub const alarm = rgb(255, 110, 96)
 
+// The game has one green, which serves as the spare column's hue and as the color of a delivery.
+// Neither stands for the other, so either could be given its own.
+const leaf_green = rgb(140, 224, 130)
+pub const delivered_green = leaf_green
+
 // Each of the ledger's columns has a hue, which is also its tint on the map.
 pub table hue(column: Column) -> Rgb {
   0    => rgb(255, 196, 64)
   1    => rgb(255, 140, 170)
   2    => rgb(96, 200, 255)
-  else => rgb(140, 224, 130)
+  else => leaf_green
 }
 
 pub fn Rgb.color(self) -> Color { :rgb(@red, @green, @blue) }

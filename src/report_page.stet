@@ -3,7 +3,7 @@ import extra/tui { Frame }
 import ./app { App }
 import ./card
 import ./layout
-import ./paint { alarm, hue }
+import ./paint { alarm, delivered_green }
 import ./place { Level }
 import ./solution { Solution }
 import ./story
@@ -16,7 +16,7 @@ pub fn draw(app: App, columns: Size, rows: Size) -> Frame {
   }
 
   (title, color) = if app.game.is_won() {
-    (winning_title, hue(3))
+    (winning_title, delivered_green)
   } else {
     ("THE COUNT HAS CLOSED", alarm)
   }

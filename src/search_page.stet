@@ -6,7 +6,7 @@ import ./layout { put_right }
 import ./ledger
 import ./map
 import ./street
-import ./paint { alarm, gray, hue, ink, paper, run }
+import ./paint { alarm, delivered_green, gray, hue, ink, paper, run }
 
 const header_rows = 2
 const footer_rows = 2
@@ -16,7 +16,12 @@ const postbag_columns = 21
 const min_ledger_columns = 44
 const max_ledger_columns = 62
 
-const delivered_green = hue(3)
+// The top line keeps room for the longest form, which is the usual one, so that the dots don't come
+// and go with the form in hand. Beside the dots it also has a gap, the count and two margins.
+const longest_form_columns = "Find a beekeeper, three children and a houseboat".size
+const gap_columns = 3
+const count_columns = " 99 days left".size
+const columns_beside_dots = 1 + longest_form_columns + gap_columns + count_columns + 1
 
 pub fn draw(app: App, columns: Size, rows: Size) -> Frame {
   var frame = layout.blank(columns, rows)
@@ -95,7 +100,7 @@ fn draw_days(edit frame: Frame, app: App) {
   warning = if outlook is :too_few { ", too few" } else { "" }
   count = "{left.with_noun("day", "days")} left{warning}"
   gauge = "●".repeat(left) + "○".repeat(app.game.visited.size)
-  has_room = gauge.char_count() + warning.size <= frame.columns - 66
+  has_room = gauge.char_count() + warning.size <= frame.columns - columns_beside_dots
   put_right(
     edit frame,
     frame.columns - 1,

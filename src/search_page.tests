@@ -1,5 +1,6 @@
 // The whole page, and its status line. The map, the ledger and the days have tests of their own.
 import random
+import ./nation
 import ./player { Player, back, tab }
 import ./true_page { expect_true_page, status_is_in }
 
@@ -57,4 +58,13 @@ test "a delivery's status line is as green as its form's tick, and no other door
   wrong = player.sees("\r")
   expect wrong.line(18).starts_with("No. 13 has ") and status_is_in(wrong, paper.color())
   expect status_is_in(player.sees("j"), tick.style.color)
+}
+
+test "no form is longer than the room that the top line keeps for it" (seed: Int) {
+  var rng = random.new(seed)
+  for form in nation.invent_postbag(edit rng) {
+    var frame = layout.blank(80, 1)
+    draw_form(edit frame, form)
+    expect frame.text().trim().size <= longest_form_columns
+  }
 }

@@ -6,7 +6,7 @@ import ./address { Address }
 import ./app { App }
 import ./best_case_model { try_every_choice }
 import ./household { Animal, Children, Fact, Form, Home, Query, Trade, everyone }
-import ./paint { alarm, hue, paper, shade }
+import ./paint { alarm, delivered_green, hue, paper, shade }
 import ./place { Place }
 import ./screen { Ledger, Picture, Screen, Word, joined }
 
@@ -14,7 +14,7 @@ pub fn expect_true_page(app: App, screen: Screen) {
   expect_true_header(app, screen)
   line = true_status(app)
   expect screen.line(screen.cells.size - 2) == line
-  color = if line.contains(" was delivered to ") { hue(3) } else { paper }
+  color = if line.contains(" was delivered to ") { delivered_green } else { paper }
   expect status_is_in(screen, color.color())
   action = if app.game.address.size == 6 { "knock" } else { "zoom" }
   expect screen.line(screen.cells.size - 1).contains(" Enter {action} ")
