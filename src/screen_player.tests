@@ -1,5 +1,6 @@
 // A player who can only read the screen, and calls nothing of the game's. It follows the clerk's
-// rule as NOTES.md gives it, and so shows that the clerk uses nothing that the screen doesn't give.
+// rule as README.md gives it, and so shows that the clerk uses nothing that the screen doesn't
+// give.
 import ./mode { Mode }
 import ./player { Player, back, down, tab }
 import ./screen { Entry }
