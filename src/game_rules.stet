@@ -56,8 +56,6 @@ pub proof fn one_county_and_different_streets(game: Game, form: Form, other: For
       and game.trail[depth].forms == game.trail[0].forms
       and matches_in(game.trail[depth], form) > 0
   } by {
-    trail_is_at_its_address(game, depth)
-    level_at(game.trail[0], game.address[..depth])
     matches_above(game, depth, form)
   }
 }

@@ -108,7 +108,6 @@ proof fn way_is_paid_to_lead(
     visited_above(game, lead[..lead.size - 1], step.size)
   } else {
     one_way_down(country, lost, lead, step[..lead.size])
-    if game.visited.has(step) { visited_above(game, step, lead.size) }
   }
 }
 
