@@ -87,13 +87,14 @@ fn go_to_door(edit search: Game, form: Size) {
 
     if search.right_part(form) is some(part) {
       proof right_part_is_on_the_way(search, search.trail[0].forms[form], part)
-
-      // Each day goes one level down. The prover is slow to find that by itself.
-      prove if is_fair and not search.is_delivered(form) {
-        search.parts[part].level.depth == day + 1
-      }
-
+      spec next = search.parts[part]
+      spec was_open = is_fair and not search.is_delivered(form)
+      prove if was_open { next.level.depth == day + 1 }
       search.visit(part)
+
+      // A knock delivers the form, and a zoom goes one level down. The prover is slow to find that.
+      prove if was_open and next.level is :door { search.is_delivered(form) }
+      prove if was_open and next.level is not :door { search.trail[search.address.size] == next }
     }
   }
 }
